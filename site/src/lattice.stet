@@ -26,6 +26,20 @@ pub fn neighbors(id: PolygonId) -> [PolygonId; 6] {
   ]
 }
 
+// The six polygons that lie beyond its corners.
+pub fn second_neighbors(id: PolygonId) -> [PolygonId; 6] {
+  (column, row) = (id % columns, id / columns)
+  left = column - 2 + row % 2
+  [
+    id_at(column, row - 2),
+    id_at(column, row + 2),
+    id_at(left, row - 1),
+    id_at(left + 3, row - 1),
+    id_at(left, row + 1),
+    id_at(left + 3, row + 1),
+  ]
+}
+
 test "a polygon is its neighbor's neighbor" {
   for id in 0..polygon_count { expect neighbors(id).all(other => neighbors(other).has(id)) }
 }

@@ -1,0 +1,22 @@
+test "the quick search finds the same polygon and ridge as a look at every site" {
+  sites = Crust.of_year(each(1, 2)).sites
+  for k in 0..500 {
+    at = vec2(random(2 * k), random(2 * k + 1)) * size
+    id = polygon_at(sites, at)
+    expect sites.min_by(site => (site - at).length()) == sites[id]
+
+    distances = sites.filter(site => site != sites[id]).map(site => {
+      ((site - at).length_squared() - (sites[id] - at).length_squared())
+        / (2 * (site - sites[id]).length())
+    })
+
+    expect (nearest_ridge(sites, id, at).distance - (distances.min() else 9)).abs() < 0.001
+  }
+}
+
+test "each year has its own ridges and hollows" {
+  (first, second) = (Crust.of_year(1), Crust.of_year(2))
+  ids = List.filled_by(polygon_count, id => id)
+  expect ids.all(id => first.sites[id] != second.sites[id])
+  expect ids.count(id => (first.floors[id] - second.floors[id]).abs() > 1000) > polygon_count / 2
+}

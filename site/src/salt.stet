@@ -1,0 +1,38 @@
+// How the salt looks: its white floors and its ridges.
+import graphics { Texture }
+import shading { Rgb, Vec2, rgb, smoothstep, vec2 }
+import ./crust { Ridge }
+import ./lattice { PolygonId }
+
+// One pixel's place on the ground. `blur` is the pixel's width, and `grit` is fine noise around
+// 0.0.
+pub data Spot { at: Vec2, id: PolygonId, site: Vec2, ridge: Ridge, grit: F32, blur: F32 }
+
+pub fn Spot.new(at: Vec2, blur: F32, sites: [Vec2], grain: Texture) -> Spot {
+  // A little wobble keeps the ridges from looking ruled.
+  wobbled = at + (grain.sample(at * 0.17).rg() - 0.5) * 0.2
+  id = crust.polygon_at(sites, wobbled)
+  ridge = crust.nearest_ridge(sites, id, wobbled)
+  Spot {
+    at,
+    id,
+    site: sites[id],
+    ridge,
+    grit: grain.sample(at.rotate(vec2(1.1, 0.6))).b - 0.5,
+    blur,
+  }
+}
+
+pub fn Spot.bare(self) -> Rgb {
+  rgb(0.83, 0.83, 0.84) * (0.97 + shading.random(@id) * 0.05 + @grit * 0.12)
+}
+
+// Draws the ridge, and its shadow, over the floor's color.
+pub fn Spot.with_ridge(self, floor: Rgb, sunward: Vec2) -> Rgb {
+  width = 0.055 + @grit * 0.06
+  facing = -@ridge.toward.dot(sunward)
+  shadow = smoothstep(width + 0.09 + @blur, width, @ridge.distance) * smoothstep(0.3, -0.7, facing)
+  shaded = floor.mix(floor * rgb(0.55, 0.62, 0.76), shadow)
+  crest = rgb(1, 0.98, 0.95) * (0.95 + facing * 0.1 + @grit * 0.2)
+  shaded.mix(crest, smoothstep(width + @blur * 0.7, width - @blur * 0.7, @ridge.distance))
+}
