@@ -39,7 +39,7 @@ task play {
     graphics.resize_to_display(canvas)
     view = Camera2d {
       top_left: vec2(0, 0),
-      size: vec2(F32(canvas.width) / F32(canvas.height), 1) * 44,
+      size: vec2(F32(canvas.width) / F32(canvas.height), 1) * 48,
     }
 
     picture.draw(canvas, @world, view, noise)

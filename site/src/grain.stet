@@ -1,5 +1,6 @@
 // A texture of noise that repeats without a seam. Reading it is far cheaper than working out the
-// noise at each pixel. Red and green are two different soft noises, and blue is rounded billows.
+// noise at each pixel. Red and green are two different soft noises. Blue is rounded billows, and
+// alpha is only the largest of those.
 import graphics { Sampler, Texture }
 import math { tau }
 import shading { Rgba, Vec2, direction, floor, mix, modulo, random, rgba, vec2 }
@@ -13,10 +14,12 @@ pub fn texture() -> Texture {
 }
 
 fn octaves(uv: Vec2) -> Rgba {
-  var sum = rgba(0.5, 0.5, 0.5, 1), period: F32 = 4, weight: F32 = 0.5
-  for _ in 0..6 {
+  var sum = rgba(0.5, 0.5, 0.5, 0.5), period: F32 = 4, weight: F32 = 0.5
+  for octave in 0..6 {
     at = uv * period
-    sum += rgba(swell(at, period, 0), swell(at + 0.5, period, 1), billow(at, period), 0) * weight
+    dome = billow(at, period)
+    large_dome = if octave < 3 { dome } else { 0 }
+    sum += rgba(swell(at, period, 0), swell(at + 0.5, period, 1), dome, large_dome) * weight
     (period, weight) = (period * 2, weight * 0.52)
   }
 

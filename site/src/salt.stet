@@ -1,8 +1,10 @@
 // How the salt looks: its white floors and its ridges.
 import graphics { Texture }
-import shading { Rgb, Vec2, rgb, smoothstep, vec2 }
+import shading { Rgb, Vec2, rgb, smoothstep, vec2, white }
+import ./clouds
 import ./crust { Ridge }
 import ./lattice { PolygonId }
+import ./sky { Sky }
 
 // One pixel's place on the ground. `blur` is the pixel's width, and `grit` is fine noise around
 // 0.0.
@@ -23,16 +25,20 @@ pub fn Spot.new(at: Vec2, blur: F32, sites: [Vec2], grain: Texture) -> Spot {
   }
 }
 
-pub fn Spot.bare(self) -> Rgb {
-  rgb(0.83, 0.83, 0.84) * (0.97 + shading.random(@id) * 0.05 + @grit * 0.12)
+pub fn Spot.bare(self, sky: Sky, grain: Texture) -> Rgb {
+  shade = white.mix(rgb(0.86, 0.895, 0.96), clouds.shadow(@at, sky, grain))
+  sky.light().ground * shade * rgb(0.9, 0.905, 0.91)
+    * (0.97 + shading.random(@id) * 0.05 + @grit * 0.12)
 }
 
-// Draws the ridge, and its shadow, over the floor's color.
-pub fn Spot.with_ridge(self, floor: Rgb, sunward: Vec2) -> Rgb {
-  width = 0.055 + @grit * 0.06
-  facing = -@ridge.toward.dot(sunward)
-  shadow = smoothstep(width + 0.09 + @blur, width, @ridge.distance) * smoothstep(0.3, -0.7, facing)
-  shaded = floor.mix(floor * rgb(0.55, 0.62, 0.76), shadow)
-  crest = rgb(1, 0.98, 0.95) * (0.95 + facing * 0.1 + @grit * 0.2)
-  shaded.mix(crest, smoothstep(width + @blur * 0.7, width - @blur * 0.7, @ridge.distance))
+// Draws the ridge and its shadow over the floor's color. As `drowned` goes from 0.0 to 1.0, the
+// ridge narrows to its crest, and then fades from sight under the water.
+pub fn Spot.with_ridge(self, floor: Rgb, sky: Sky, drowned: F32) -> Rgb {
+  width = (0.048 + @grit * 0.07) * (1 - drowned * 0.8)
+  facing = -@ridge.toward.dot(sky.sunward())
+  shadow = smoothstep(width + 0.09 + @blur, width, @ridge.distance) * smoothstep(0.6, -0.7, facing)
+  shaded = floor.mix(floor * rgb(0.55, 0.62, 0.76), shadow * (1 - drowned).powi(2))
+  crest = sky.light().ground * (0.97 + facing * 0.1 + @grit * 0.2)
+  cover = smoothstep(width + @blur * 0.7, width - @blur * 0.7, @ridge.distance)
+  shaded.mix(crest, cover * (1 - drowned).powi(2))
 }

@@ -1,0 +1,53 @@
+// The one sky. Its color depends only on the place and the moment, so every pool shows a part of
+// the same picture, and a dry polygon can show its own moment again exactly.
+import graphics { Texture }
+import math { tau }
+import shading { Rgb, Vec2, cos, exp, rgb, sin, smoothstep, vec2 }
+import ./calendar
+import ./clouds
+import ./crust
+import ./daylight { Light }
+
+// The clouds come round again after this long, so that an F32 can place them however old the world
+// is.
+const wind_cycle_ticks = 50_000.0
+
+// `phase` says which of daylight's colors it has. `drift` runs from 0.0 to 1.0 over the wind's
+// cycle.
+pub data Sky { hour: F32, phase: F32, drift: F32, cloudiness: F32 }
+
+pub fn Sky.at(ticks: F64) -> Sky {
+  hour = F32(calendar.hour(ticks))
+  drift = F32(ticks % wind_cycle_ticks / wind_cycle_ticks)
+
+  // Clouds build through the rains and thin in the dry season, and most of them clear at night.
+  of_year = F32(ticks / F64(calendar.ticks_per_year) % 1.0)
+  cloudiness = 0.55 + cos((of_year - 0.22) * tau) * 0.5 - darkness_at(hour) * 0.9
+  Sky { hour, phase: daylight.phase(hour), drift, cloudiness }
+}
+
+pub fn Sky.light(self) -> Light { Light.at(@phase) }
+
+// Where the sun is reflected. It rises on the right, and sets on the left.
+pub fn Sky.sun(self) -> Vec2 {
+  angle = (@hour - 6) / 24 * tau
+  crust.size * vec2(0.5 + cos(angle) * 0.46, 0.42 - sin(angle) * 0.24)
+}
+
+// The direction that the light comes from.
+pub fn Sky.sunward(self) -> Vec2 { (@sun() - crust.size / 2).normalize_or_zero() }
+
+// From 0.0 by day to 1.0 once the stars are all out.
+pub fn Sky.darkness(self) -> F32 { darkness_at(@hour) }
+
+fn darkness_at(hour: F32) -> F32 { smoothstep(6.5, 7.7, (hour - 12).abs()) }
+
+pub fn Sky.color_at(self, at: Vec2, grain: Texture) -> Rgb {
+  (light, distance) = (@light(), (@sun() - at).length())
+  open = light.far
+    .mix(light.middle, smoothstep(100, 35, distance))
+    .mix(light.sunward, smoothstep(55, 0, distance))
+  sunlight = light.lit * rgb(1, 0.93, 0.8) * smoothstep(6.6, 5.9, (@hour - 12).abs())
+  glare = smoothstep(1.1, 0.7, distance) + exp(-distance * 0.5) * 1.1 + exp(-distance * 0.16) * 0.16
+  clouds.over(open + sunlight * glare, at, self, light, grain)
+}

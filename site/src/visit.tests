@@ -1,0 +1,68 @@
+// Helpers for the tests that open the page and look at its picture.
+import shading { Vec2 }
+import test_tabs { BrowserTab, TestColor, css, open_blank_tab, wait }
+import ./crust
+import ./pan { Pan }
+import ./world { World }
+
+// The window has the flat's own shape, so it shows all of it.
+pub const pixels_per_step = 8.0
+
+// `twin` is a world that's kept in step with the page's, and says where to look.
+pub data Visit { tab: BrowserTab, twin: World }
+
+pub fn Visit.new() -> Visit {
+  tab = open_blank_tab()
+  tab.add_gpu()
+  tab.resize(640, 384)
+  tab.set_frame_rate(4)
+  tab.visit("/")
+  var visit = Visit { tab, twin: World() }
+  visit.wait_until(1)
+  visit
+}
+
+// Waits until this many seconds after the page opened. Only the last frames are drawn.
+pub fn Visit.wait_until(edit self, second: Int) {
+  seconds = second - @twin.flat.now / 20
+  @tab.set_gpu_drawing(false)
+  wait(1s * seconds - 500ms)
+  @tab.set_gpu_drawing(true)
+  wait(500ms)
+  @twin.advance(F64(seconds))
+}
+
+pub fn Visit.color_at(self, at: Vec2) -> TestColor {
+  @tab.color_at(css("canvas"), F64(at.x) * pixels_per_step, F64(at.y) * pixels_per_step)
+}
+
+// The middles of a dozen such polygons, from all over the picture.
+pub fn Visit.places(self, is_wanted: fn(Pan) -> Bool) -> List<Vec2> {
+  var found = List<Vec2>()
+  for id, site in @twin.crust.sites {
+    is_seen = 1 < site.x < crust.size.x - 1 and 1 < site.y < crust.size.y - 1
+    is_wide = crust.nearest_ridge(@twin.crust.sites, id, site).distance > 0.35
+    if is_seen and is_wide and is_wanted(@twin.flat.pans[id]) { found.push(site) }
+  }
+
+  expect found.size >= 12
+  List.filled_by(12, k => found[k * found.size / 12])
+}
+
+// What share of such polygons have such a color.
+pub fn Visit.share(self, is_wanted: fn(Pan) -> Bool, has_color: fn(TestColor) -> Bool) -> F64 {
+  places = @places(is_wanted)
+  F64(places.count(at => has_color(@color_at(at)))) / F64(places.size)
+}
+
+pub fn is_white(color: TestColor) -> Bool { min(color.r, min(color.g, color.b)) > 210 }
+
+pub fn is_blue(color: TestColor) -> Bool { color.b > 170 and color.b > color.g > color.r + 20 }
+
+pub fn is_apricot(color: TestColor) -> Bool { color.r > 200 and color.r > color.g > color.b }
+
+pub fn is_dark(color: TestColor) -> Bool { color.r < 80 and color.g < 80 and color.b < 140 }
+
+pub fn difference(a: TestColor, b: TestColor) -> Int {
+  max((a.r - b.r).abs(), max((a.g - b.g).abs(), (a.b - b.b).abs()))
+}
