@@ -1,9 +1,10 @@
 // The shape of one year's salt: where its ridges run, and how high each polygon lies.
 // Distances are in steps of the lattice, so a polygon is about 1.0 across.
 import math { tau }
-import shading { Vec2, direction, noise, random, round, sqrt, vec2 }
+import shading { Vec2, direction, random, round, sqrt, vec2 }
 import ./lattice { PolygonId, columns, id_at, polygon_count, rows }
 import ./pan { Floor, highest_floor }
+import ./relief
 
 const row_height: F32 = 0.866
 
@@ -25,18 +26,18 @@ pub fn Crust.of_year(year: Int) -> Crust {
     home + direction(chance(year, id, 0) * tau) * (sqrt(chance(year, id, 1)) * most_stray)
   })
 
+  hollows = relief.hollows(year)
   heights =
-    List.filled_by(polygon_count, id => relief(sites[id], year) + chance(year, id, 2) * 0.022)
+    List.filled_by(polygon_count, id => relief.height(hollows, sites[id]) + roughness(year, id))
   Crust { sites, floors: graded(heights) }
 }
 
-fn chance(year: Int, id: Int, draw: Int) -> F32 { random((year * polygon_count + id) * 3 + draw) }
+fn chance(year: Int, id: Int, draw: Int) -> F32 { random((year * polygon_count + id) * 4 + draw) }
 
-// Broad hollows and rises, which are bent so that the noise's grid doesn't show.
-fn relief(at: Vec2, year: Int) -> F32 {
-  place = at.rotate(direction(0.5)) / 17 + vec2(random(year * 2), random(year * 2 + 1)) * 200
-  bend = vec2(noise(place * 1.3 + 7), noise(place * 1.3 + 19)) * 0.5
-  noise(place + bend) * 0.8 + noise(place.rotate(vec2(1.5, 1.5))) * 0.2
+// Neighbors differ a little in height, so they fill and dry at slightly different times. A few lie
+// well below the rest, and become lone panes.
+fn roughness(year: Int, id: Int) -> F32 {
+  chance(year, id, 2) * 0.6 - chance(year, id, 3).powi(30) * 3.5
 }
 
 // Ranks the heights, so that each hour of drying lays about as many tiles as any other. The lowest

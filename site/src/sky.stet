@@ -22,7 +22,8 @@ pub fn Sky.at(ticks: F64) -> Sky {
 
   // Clouds build through the rains and thin in the dry season, and most of them clear at night.
   of_year = F32(ticks / F64(calendar.ticks_per_year) % 1.0)
-  cloudiness = 0.55 + cos((of_year - 0.22) * tau) * 0.5 - darkness_at(hour) * 0.9
+  cloudiness =
+    0.15 + smoothstep(0.2, 1, cos((of_year - 0.24) * tau)) * 0.85 - darkness_at(hour) * 0.9
   Sky { hour, phase: daylight.phase(hour), drift, cloudiness }
 }
 
