@@ -1,9 +1,10 @@
-import test_tabs { css, open_tab }
+import test_tabs { css, open_tab, wait }
 import ./visit { Visit, difference, is_apricot, is_blue, is_dark, is_white }
 
 with test_tabs
 
 test "at first there is only white salt, with ridges that are whiter still" {
+  set_time_limit(3m)
   tab = Visit().tab
   reds = List.filled_by(40, x => tab.color_at(css("canvas"), 300.0 + F64(x), 200.0).r)
   expect reds.all(red => red > 190)
@@ -16,8 +17,53 @@ test "a browser with no GPU is told what it needs" {
 }
 
 test "the sky appears in the lowest polygons, while the high ground stays white" {
+  set_time_limit(3m)
   var visit = Visit()
   visit.wait_until(25)
   expect visit.share(pan => pan.floor < 1500, is_blue) > 0.5
   expect visit.share(pan => pan.floor > 2000, is_white) == 1.0
+}
+
+test "the bar names each season, with the year and the time" {
+  set_time_limit(3m)
+  var visit = Visit()
+  expect visit.tab.texts(css(".date > *")) == ["White salt", "Year 1 · 08:03"]
+  for (second, season, date) in [
+    (65, "The rains", "Year 1 · 11:00"),
+    (178, "The mirror", "Year 1 · 18:00"),
+    (304, "The dry season", "Year 1 · 18:00"),
+    (500, "The mosaic", "Year 1 · 12:00"),
+    (665, "The rains", "Year 2 · 11:00"),
+  ] {
+    visit.wait_until(second)
+    expect visit.tab.texts(css(".date > *")) == [season, date]
+  }
+}
+
+test "the buttons pause time, hurry it, and run it on to dusk" {
+  set_time_limit(3m)
+  tab = Visit().tab
+  tab.set_gpu_drawing(false)
+  tab.click("Pause")
+  wait(5s)
+  expect tab.is_visible("Year 1 · 08:03")
+
+  tab.click("Hurry")
+  wait(6.5s)
+  expect tab.is_visible("Year 1 · 11:03")
+
+  tab.click("To dusk")
+  expect tab.attribute("To dusk", "aria-pressed") == "true"
+  wait(4s)
+  expect tab.is_visible("Year 1 · 17:00")
+  expect tab.attribute("To dusk", "aria-pressed") == "false"
+}
+
+test "the world outlasts the loss of its GPU" {
+  set_time_limit(3m)
+  var visit = Visit()
+  visit.wait_until(25)
+  visit.tab.lose_gpu(missing_for: 1s)
+  wait(3s)
+  expect visit.share(pan => pan.floor < 1500, is_blue) > 0.5
 }

@@ -22,11 +22,16 @@ pub fn Visit.new() -> Visit {
   visit
 }
 
-// Waits until this many seconds after the page opened. Only the last frames are drawn.
+// Waits until the world is this many seconds old. It hurries most of the way, and only the last
+// frames are drawn.
 pub fn Visit.wait_until(edit self, second: Int) {
   seconds = second - @twin.flat.now / 20
+  hurried = (seconds - 1) / 10
   @tab.set_gpu_drawing(false)
-  wait(1s * seconds - 500ms)
+  @tab.press("h")
+  wait(1s * hurried)
+  @tab.press("h")
+  wait(1s * (seconds - hurried * 10) - 500ms)
   @tab.set_gpu_drawing(true)
   wait(500ms)
   @twin.advance(F64(seconds))

@@ -1,0 +1,43 @@
+// The bar along the bottom, which tells the time and changes its pace.
+import icons { Icon }
+import ./calendar { Season }
+import ./pace { Pace }
+import ./stage
+
+table title(season: Season) -> Str {
+  :rains  => "The rains"
+  :mirror => "The mirror"
+  :drying => "The dry season"
+  :mosaic => "The mosaic"
+}
+
+pub view Controls() {
+  live now = stage.world.flat.now
+  live percent_of_year = F64(@now % calendar.ticks_per_year * 100) / F64(calendar.ticks_per_year)
+
+  <section class="controls" aria-label="Time">
+    <div class="date">
+      <h2>
+        if @now < calendar.rains_start { "White salt" } else { {title(calendar.season(@now))} }
+      </h2>
+      <p>"Year {calendar.year(@now)} · {calendar.clock(@now)}"</p>
+    </div>
+    <PaceButton pace={:paused} icon={icons.pause} label="Pause" keys="P"/>
+    <PaceButton pace={:hurried} icon={icons.fast_forward} label="Hurry" keys="H"/>
+    <PaceButton pace={:to_dusk} icon={icons.sunset} label="To dusk" keys="D"/>
+    <div class="year" style.width="{@percent_of_year}%"></div>
+  </section>
+}
+
+view PaceButton(pace: Pace, icon: icons.Drawing, label: Str, keys: Str) {
+  <button
+    class="ghost"
+    aria-label={label}
+    aria-pressed={stage.pace == pace}
+    data-tip={label}
+    data-tip-keys={keys}
+    on.click={stage.toggle(pace)}
+  >
+    <Icon name={icon}/><span class="wide-only">{label}</span>
+  </button>
+}

@@ -1,0 +1,39 @@
+// How fast time passes.
+import ./calendar { Tick }
+import ./world { World }
+
+pub table Pace | speed: F64 {
+  paused       | 0.0
+  natural      | 1.0
+  hurried      | 10.0
+  to_dusk      | 25.0
+}
+
+// A shower that's called at this hour dries under the sunset.
+const dusk_hour = 17.0
+
+// Moves the world on by this many of the viewer's seconds. A run to dusk ends when it gets there.
+pub fn Pace.run(edit self, edit world: World, seconds: F64) {
+  var span = seconds * @speed
+  if self == :to_dusk {
+    left = F64(next_dusk(world.flat.now) - world.flat.now) / F64(calendar.ticks_per_second)
+    if left <= span { (span, self) = (left, :natural) }
+  }
+
+  world.advance(span)
+}
+
+fn next_dusk(now: Tick) -> Tick {
+  var tick = now + 1
+  while not (calendar.hour(F64(tick - 1)) < dusk_hour <= calendar.hour(F64(tick))) { tick += 1 }
+  tick
+}
+
+test "a run to dusk stops there, and the next one goes on to the next day's" {
+  var world = World()
+  for second in [160, 292] {
+    var pace = Pace.to_dusk
+    while pace == :to_dusk { pace.run(edit world, 0.25) }
+    expect (pace, world.flat.now) == (:natural, second * 20)
+  }
+}
