@@ -7,6 +7,9 @@ import ./pan { Floor, Height, Pan, highest_surface }
 // Water that stands above the water table sinks this far through the crust at each tick.
 pub const soak_per_tick = 5
 
+// A polygon's ridges hold this depth of water, and any more can spill over them.
+pub const ridge_height = 700
+
 // No water stands higher than `crest`.
 pub type Flat { pub readonly pans: List<Pan>, pub readonly now: Tick, pub readonly crest: Height }
   where pans.size == polygon_count
@@ -54,6 +57,63 @@ pub fn Flat.tick(edit self) {
     pan = pan.filled_to(max(pan.surface - soak_per_tick, level), now)
   }
 }
+
+// A shower falls faster than the crust can drink it, so its water stands where it lands.
+pub fn Flat.rain_on(edit self, id: PolygonId, amount: Height) {
+  claim @now == old @now
+  claim @pans[id].surface == min(old @pans[id].surface + amount, highest_surface)
+  claim keeps_its_moment(old @pans[id], @pans[id], @now)
+  claim every other in 0..polygon_count { other == id or @pans[other] == (old @pans)[other] }
+
+  @pans[id] = @pans[id].filled_to(@pans[id].surface + amount, @now)
+  @crest = max(@crest, @pans[id].surface)
+}
+
+// Lets each polygon that's too full spill toward its lowest neighbor.
+pub fn Flat.run_off(edit self) {
+  claim @now == old @now and @crest == old @crest
+  claim water(@pans) == water(old @pans)
+  claim every id in 0..polygon_count { keeps_its_moment((old @pans)[id], @pans[id], @now) }
+
+  level = water_table(@now)
+  for id in 0..polygon_count {
+    if @pans[id].surface > level and @pans[id].depth() > ridge_height {
+      @spill(id, @lowest_around(id))
+    }
+  }
+}
+
+fn Flat.lowest_around(self, id: PolygonId) -> PolygonId {
+  var lowest = id
+  for other in lattice.neighbors(id) {
+    if @pans[other].surface < @pans[lowest].surface { lowest = other }
+  }
+
+  lowest
+}
+
+fn Flat.spill(edit self, from: PolygonId, to: PolygonId) {
+  claim @now == old @now and @crest == old @crest
+  claim water(@pans) == water(old @pans)
+  claim every id in 0..polygon_count { keeps_its_moment((old @pans)[id], @pans[id], @now) }
+
+  // Water never climbs: whatever it raises is left no higher than where it came from.
+  claim every id in 0..polygon_count {
+    @pans[id].surface <= max((old @pans)[id].surface, @pans[from].surface)
+  }
+
+  claim @pans[from].surface <= old @pans[from].surface
+
+  (high, low) = (@pans[from], @pans[to])
+  amount = min(high.depth() - ridge_height, high.surface - low.surface) / 3
+
+  // A mere trickle would soak away at once, and make the polygon below flicker.
+  if amount < 8 * soak_per_tick { return }
+  @pans[from] = high.filled_to(high.surface - amount, @now)
+  @pans[to] = low.filled_to(low.surface + amount, @now)
+}
+
+spec fn water(pans: [Pan]) -> Int { pans.sum(pan => pan.surface - pan.floor) }
 
 // A polygon that has water, or has only just lost it, shows the present. Any other shows what it
 // showed before. The ground itself doesn't move.

@@ -30,3 +30,29 @@ test "each polygon keeps the tick at which the water left it, until the next rai
   expect flat.pans[id_at(50, 7)].shows(flat.now) == 7200
   expect flat.pans[id_at(0, 7)].shows(flat.now) == 12_100
 }
+
+test "rain on a dry polygon gives it a new moment, and leaves its neighbor's alone" {
+  var flat = slope()
+  run_until(edit flat, 10_000)
+  flat.rain_on(id_at(50, 7), 500)
+  run_until(edit flat, 11_000)
+  expect flat.pans[id_at(50, 7)].shows(flat.now) == 10_100
+  expect flat.pans[id_at(50, 8)].shows(flat.now) == 7200
+}
+
+test "a downpour overflows its polygon, runs downhill, and settles" {
+  var flat = slope()
+  flat.rain_on(id_at(50, 30), 6000)
+  for _ in 0..40 {
+    flat.tick()
+    flat.run_off()
+  }
+
+  wet = List.filled_by(polygon_count, id => id).filter(id => flat.pans[id].is_wet())
+  expect wet.any(id => id % columns < 49)
+  expect wet.all(id => id % columns <= 51)
+  expect not flat.is_settled()
+
+  run_until(edit flat, 1400)
+  expect flat.is_settled()
+}
