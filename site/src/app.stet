@@ -2,27 +2,18 @@
 import browser
 import gpu
 import graphics
-import shading { Camera2d, vec2 }
-import widgets/shortcuts { Command }
 import widgets/tooltips { Tooltips }
 import ./controls { Controls }
 import ./grain
-import ./pace { Pace }
+import ./hand
 import ./picture
 import ./stage
 
 // A hidden tab gets no frames, and the world waits for it.
 const longest_frame_seconds = 0.25
 
-const commands: List<Command<Pace>> = [
-  Command { id: Pace.paused, label: "Pause", keys: "p" },
-  Command { id: Pace.hurried, label: "Hurry", keys: "h" },
-  Command { id: Pace.to_dusk, label: "To dusk", keys: "d" },
-]
-
 var screen: HTMLCanvasElement? = none
 var has_gpu: Bool? = none
-var listener = shortcuts.Listener()
 
 // A browser may take its GPU away, as after a long sleep, and then have none for a while.
 task find_gpu {
@@ -47,24 +38,23 @@ task play {
     stage.advance(min((now - last_frame) / 1000.0, longest_frame_seconds))
     last_frame = now
     graphics.resize_to_display(canvas)
-    view = Camera2d {
-      top_left: vec2(0, 0),
-      size: vec2(F32(canvas.width) / F32(canvas.height), 1) * 48,
-    }
-
-    picture.draw(canvas, stage.world, view, noise)
+    stage.resize(F64(canvas.client_width), F64(canvas.client_height))
+    picture.draw(canvas, stage.world, stage.camera.view(), noise)
   }
 }
 
 view Page() {
-  <main
-    class="dark"
-    on.keydown={if @listener.press(event, commands) is some(pace) { stage.toggle(pace) }}
-  >
+  <main class="dark" on.keydown={hand.press_key(event)}>
     <canvas
       role="img"
       aria-label="The Uyuni salt flat, seen from above."
       on.mount={@screen = element}
+      on.pointerdown={hand.press(event)}
+      on.pointermove={hand.move(event)}
+      on.pointerup={hand.lift(event)}
+      on.pointercancel={hand.cancel(event)}
+      on.wheel.prevent={hand.turn_wheel(event)}
+      on.contextmenu={event.prevent_default()}
     ></canvas>
     if @has_gpu == false { <p class="notice">"This page needs WebGPU."</p> } else { <Controls/> }
     <Tooltips/>

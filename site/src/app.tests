@@ -1,3 +1,4 @@
+import shading { vec2 }
 import test_tabs { css, open_tab, wait }
 import ./visit { Visit, difference, is_apricot, is_blue, is_dark, is_white }
 
@@ -66,4 +67,20 @@ test "the world outlasts the loss of its GPU" {
   visit.tab.lose_gpu(missing_for: 1s)
   wait(3s)
   expect visit.share(pan => pan.floor < 1500, is_blue) > 0.5
+}
+
+test "the wheel zooms in on the pool under it, and 0 shows the whole flat again" {
+  set_time_limit(3m)
+  var visit = Visit()
+  visit.wait_until(25)
+  shore = vec2(39, 9)
+  expect is_white(visit.color_at(shore))
+
+  for _ in 0..8 { visit.tab.scroll_by(css("canvas"), 0.0, -200.0) }
+  visit.wait_until(26)
+  expect is_blue(visit.color_at(shore))
+
+  visit.tab.press("0")
+  visit.wait_until(27)
+  expect is_white(visit.color_at(shore))
 }
