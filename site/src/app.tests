@@ -84,3 +84,22 @@ test "the wheel zooms in on the pool under it, and 0 shows the whole flat again"
   visit.wait_until(27)
   expect is_white(visit.color_at(shore))
 }
+
+test "the flood hides the ground, and reflects clouds, then sunset, then stars" {
+  set_time_limit(3m)
+  var visit = Visit()
+  visit.wait_until(142)
+  expect visit.share(_ => true, is_blue) > 0.3 and visit.share(_ => true, is_white) > 0.0
+
+  visit.wait_until(175)
+  expect visit.share(_ => true, is_apricot) > 0.7
+
+  // This row crosses a dozen polygons, and has no ridge or seam in it.
+  sunset = visit.row(vec2(20, 2), 96)
+  for k in 1..sunset.size { expect difference(sunset[k - 1], sunset[k]) < 14 }
+
+  visit.wait_until(220)
+  night = visit.row(vec2(50, 8), 160)
+  expect night.count(is_dark) > 100
+  expect night.any(color => color.g > 110)
+}

@@ -21,7 +21,7 @@ fn key(hour: F32, colors: [u32; 6]) -> Key {
   Key { hour, light }
 }
 
-const night: [u32; 6] = [0x070b26, 0x0c163e, 0x142456, 0x56659c, 0x141c42, 0x7480b4]
+const night: [u32; 6] = [0x070b26, 0x0c163e, 0x142456, 0x364478, 0x0e1538, 0x7480b4]
 
 const keys: [Key; _] = [
   key(0, night),
@@ -38,7 +38,7 @@ const keys: [Key; _] = [
   key(18.0, [0xb884b0, 0xffa46c, 0xffcc70, 0xffe6c0, 0xc4647c, 0xffd4b4]),
   key(18.5, [0x7a4c9a, 0xe0647a, 0xff9450, 0xffb488, 0x803c78, 0xe8b4b4]),
   key(19.0, [0x262468, 0x593a8e, 0xb8547e, 0xe06e82, 0x3a2c68, 0xa894c4]),
-  key(19.7, [0x0d1240, 0x19205e, 0x34317c, 0x6462a4, 0x1c2050, 0x8084ba]),
+  key(19.7, [0x0d1240, 0x19205e, 0x34317c, 0x54508f, 0x1c2050, 0x8084ba]),
   key(20.8, night),
   key(24, night),
 ]

@@ -29,7 +29,7 @@ pub fn Pane.color_at(self, spot: Spot, sky: Sky, grain: Texture) -> Rgb {
   floor = if @is_bare and not is_water {
     spot.bare(sky, grain)
   } else {
-    (if is_water { sky } else { @kept }).color_at(spot.at, grain)
+    (if is_water { sky } else { @kept }).color_at(spot.at, spot.blur, grain)
   }
 
   spot.with_ridge(floor, sky, smoothstep(250, 1900, @depth))

@@ -2,11 +2,12 @@
 // the same picture, and a dry polygon can show its own moment again exactly.
 import graphics { Texture }
 import math { tau }
-import shading { Rgb, Vec2, cos, exp, rgb, sin, smoothstep, vec2 }
+import shading { Rgb, Vec2, cos, exp, saturate, sin, smoothstep, vec2, white }
 import ./calendar
 import ./clouds
 import ./crust
 import ./daylight { Light }
+import ./stars
 
 // The clouds come round again after this long, so that an F32 can place them however old the world
 // is.
@@ -23,7 +24,7 @@ pub fn Sky.at(ticks: F64) -> Sky {
   // Clouds build through the rains and thin in the dry season, and most of them clear at night.
   of_year = F32(ticks / F64(calendar.ticks_per_year) % 1.0)
   cloudiness =
-    0.15 + smoothstep(0.2, 1, cos((of_year - 0.24) * tau)) * 0.85 - darkness_at(hour) * 0.9
+    0.15 + smoothstep(0.2, 1, cos((of_year - 0.24) * tau)) * 0.85 - darkness_at(hour) * 1.3
   Sky { hour, phase: daylight.phase(hour), drift, cloudiness }
 }
 
@@ -43,12 +44,23 @@ pub fn Sky.darkness(self) -> F32 { darkness_at(@hour) }
 
 fn darkness_at(hour: F32) -> F32 { smoothstep(6.5, 7.7, (hour - 12).abs()) }
 
-pub fn Sky.color_at(self, at: Vec2, grain: Texture) -> Rgb {
-  (light, distance) = (@light(), (@sun() - at).length())
+pub fn Sky.color_at(self, at: Vec2, blur: F32, grain: Texture) -> Rgb {
+  light = @light()
+  clouds.over(@behind_clouds(at, blur, light, grain), at, self, light, grain)
+}
+
+fn Sky.behind_clouds(self, at: Vec2, blur: F32, light: Light, grain: Texture) -> Rgb {
+  distance = (@sun() - at).length()
   open = light.far
     .mix(light.middle, smoothstep(100, 35, distance))
     .mix(light.sunward, smoothstep(55, 0, distance))
-  sunlight = light.lit * rgb(1, 0.93, 0.8) * smoothstep(6.6, 5.9, (@hour - 12).abs())
-  glare = smoothstep(1.1, 0.7, distance) + exp(-distance * 0.5) * 1.1 + exp(-distance * 0.16) * 0.16
-  clouds.over(open + sunlight * glare, at, self, light, grain)
+  sunlit = open.mix(light.lit.mix(white, 0.4) * 1.1, @glare(distance))
+  if @darkness() == 0 { return sunlit }
+  sunlit + stars.light_at(at, blur, self, grain) * @darkness()
+}
+
+// The sun's disk and its halo, from 0.0 to 1.0.
+fn Sky.glare(self, distance: F32) -> F32 {
+  halo = exp(-distance * 0.5) * 0.9 + exp(-distance * 0.16) * 0.18
+  saturate(smoothstep(1.2, 0.8, distance) + halo) * smoothstep(6.6, 5.9, (@hour - 12).abs())
 }

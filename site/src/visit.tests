@@ -1,5 +1,5 @@
 // Helpers for the tests that open the page and look at its picture.
-import shading { Vec2 }
+import shading { Vec2, vec2 }
 import test_tabs { BrowserTab, TestColor, css, open_blank_tab, wait }
 import ./crust
 import ./pan { Pan }
@@ -41,7 +41,7 @@ pub fn Visit.color_at(self, at: Vec2) -> TestColor {
   @tab.color_at(css("canvas"), F64(at.x) * pixels_per_step, F64(at.y) * pixels_per_step)
 }
 
-// The middles of a dozen such polygons, from all over the picture.
+// The middles of thirty such polygons, from all over the picture.
 pub fn Visit.places(self, is_wanted: fn(Pan) -> Bool) -> List<Vec2> {
   var found = List<Vec2>()
   for id, site in @twin.crust.sites {
@@ -50,8 +50,8 @@ pub fn Visit.places(self, is_wanted: fn(Pan) -> Bool) -> List<Vec2> {
     if is_seen and is_wide and is_wanted(@twin.flat.pans[id]) { found.push(site) }
   }
 
-  expect found.size >= 12
-  List.filled_by(12, k => found[k * found.size / 12])
+  expect found.size >= 30
+  List.filled_by(30, k => found[k * found.size / 30])
 }
 
 // What share of such polygons have such a color.
@@ -70,4 +70,9 @@ pub fn is_dark(color: TestColor) -> Bool { color.r < 80 and color.g < 80 and col
 
 pub fn difference(a: TestColor, b: TestColor) -> Int {
   max((a.r - b.r).abs(), max((a.g - b.g).abs(), (a.b - b.b).abs()))
+}
+
+// The colors of a row of pixels that starts here.
+pub fn Visit.row(self, start: Vec2, count: Size) -> List<TestColor> {
+  List.filled_by(count, k => @color_at(start + vec2(F32(F64(k) / pixels_per_step), 0)))
 }
