@@ -1,13 +1,15 @@
 import shading { vec2 }
 import test_tabs { css, open_tab, wait }
+import ./pan { Pan }
 import ./visit { Visit, difference, is_apricot, is_blue, is_dark, is_white }
 
 with test_tabs
 
 test "at first there is only white salt, with ridges that are whiter still" {
   set_time_limit(3m)
-  tab = Visit().tab
-  reds = List.filled_by(40, x => tab.color_at(css("canvas"), 300.0 + F64(x), 200.0).r)
+  var visit = Visit()
+  visit.wait_until(2)
+  reds = visit.row(vec2(37, 25), 40).map(color => color.r)
   expect reds.all(red => red > 190)
   expect reds.any(red => red > 240) and reds.any(red => red < 230)
 }
@@ -36,7 +38,7 @@ test "the bar names each season, with the year and the time" {
     (500, "The mosaic", "Year 1 · 12:00"),
     (665, "The rains", "Year 2 · 11:00"),
   ] {
-    visit.wait_until(second)
+    visit.wait_until(second, draws: false)
     expect visit.tab.texts(css(".date > *")) == [season, date]
   }
 }
@@ -102,4 +104,27 @@ test "the flood hides the ground, and reflects clouds, then sunset, then stars" 
   night = visit.row(vec2(50, 8), 160)
   expect night.count(is_dark) > 100
   expect night.any(color => color.g > 110)
+}
+
+fn dried_between(pan: Pan, first_second: Int, last_second: Int) -> Bool {
+  pan.dried_at is some(tick) and first_second * 20 <= tick <= last_second * 20
+}
+
+test "each tile has the sky that it dried under, and looks the same at any later hour" {
+  set_time_limit(3m)
+  var visit = Visit()
+  visit.wait_until(502)
+  expect visit.share(pan => dried_between(pan, 298, 304), is_apricot) > 0.7
+  expect visit.share(pan => dried_between(pan, 326, 342), is_dark) > 0.6
+  expect visit.share(pan => dried_between(pan, 375, 392), is_blue) > 0.7
+
+  tiles = visit.places(_ => true)
+  at_noon = tiles.map(at => visit.color_at(at))
+  visit.wait_until(563)
+  expect tiles.map(at => visit.color_at(at)) == at_noon
+
+  // The next year's rain takes the low tiles, and leaves the high ones.
+  visit.wait_until(654)
+  expect visit.share(pan => dried_between(pan, 436, 452), is_dark) == 0.0
+  expect visit.share(pan => dried_between(pan, 326, 342), is_dark) > 0.6
 }

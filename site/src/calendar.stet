@@ -24,6 +24,10 @@ pub type Level = Int where 0 <= it <= flood_level
 // The first year is 1.
 pub fn year(tick: Tick) -> Int { tick / ticks_per_year + 1 }
 
+pub fn seconds_since(tick: Tick, time: F64) -> F32 {
+  F32((time - F64(tick)) / F64(ticks_per_second))
+}
+
 pub fn season(tick: Tick) -> Season {
   in_year = tick % ticks_per_year
   if in_year < rains_start or in_year >= mosaic_start { return :mosaic }

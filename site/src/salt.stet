@@ -32,13 +32,17 @@ pub fn Spot.bare(self, sky: Sky, grain: Texture) -> Rgb {
 }
 
 // Draws the ridge and its shadow over the floor's color. As `drowned` goes from 0.0 to 1.0, the
-// ridge narrows to its crest, and then fades from sight under the water.
-pub fn Spot.with_ridge(self, floor: Rgb, sky: Sky, drowned: F32) -> Rgb {
-  width = (0.048 + @grit * 0.07) * (1 - drowned * 0.8)
+// ridge narrows to its crest, and then fades from sight under the water. `gleam` lights it up.
+pub fn Spot.with_ridge(self, floor: Rgb, sky: Sky, drowned: F32, gleam: F32) -> Rgb {
+  width = (0.048 + gleam * 0.03 + @grit * 0.07) * (1 - drowned * 0.8)
   facing = -@ridge.toward.dot(sky.sunward())
   shadow = smoothstep(width + 0.09 + @blur, width, @ridge.distance) * smoothstep(0.6, -0.7, facing)
   shaded = floor.mix(floor * rgb(0.55, 0.62, 0.76), shadow * (1 - drowned).powi(2))
-  crest = sky.light().ground * (0.97 + facing * 0.1 + @grit * 0.2)
+
+  // At night the ridges are as dark as the lead in a stained window.
+  ground = sky.light().ground
+  crest = ground.mix(ground * ground, sky.darkness()).mix(rgb(1.3, 1.25, 1.1), gleam)
+    * (0.97 + facing * 0.1 + @grit * 0.2)
   cover = smoothstep(width + @blur * 0.7, width - @blur * 0.7, @ridge.distance)
   shaded.mix(crest, cover * (1 - drowned).powi(2))
 }

@@ -18,13 +18,13 @@ pub fn Visit.new() -> Visit {
   tab.set_frame_rate(4)
   tab.visit("/")
   var visit = Visit { tab, twin: World() }
-  visit.wait_until(1)
+  visit.wait_until(1, draws: false)
   visit
 }
 
-// Waits until the world is this many seconds old. It hurries most of the way, and only the last
+// Waits until the world is this many seconds old. It hurries most of the way, and at most the last
 // frames are drawn.
-pub fn Visit.wait_until(edit self, second: Int) {
+pub fn Visit.wait_until(edit self, second: Int, draws: Bool = true) {
   seconds = second - @twin.flat.now / 20
   hurried = (seconds - 1) / 10
   @tab.set_gpu_drawing(false)
@@ -32,7 +32,7 @@ pub fn Visit.wait_until(edit self, second: Int) {
   wait(1s * hurried)
   @tab.press("h")
   wait(1s * (seconds - hurried * 10) - 500ms)
-  @tab.set_gpu_drawing(true)
+  @tab.set_gpu_drawing(draws)
   wait(500ms)
   @twin.advance(F64(seconds))
 }
