@@ -35,10 +35,12 @@ task play {
   var last_frame = await Window.next_frame()
   loop {
     now = await Window.next_frame()
-    stage.advance(min((now - last_frame) / 1000.0, longest_frame_seconds))
+    seconds = min((now - last_frame) / 1000.0, longest_frame_seconds)
     last_frame = now
     graphics.resize_to_display(canvas)
     stage.resize(F64(canvas.client_width), F64(canvas.client_height))
+    hand.hold(seconds)
+    stage.advance(seconds)
     picture.draw(canvas, stage.world, stage.camera.view(), noise)
   }
 }

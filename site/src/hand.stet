@@ -1,33 +1,82 @@
-// What the pointer and the keys do.
+// What the pointer and the keys do. One finger or the main button calls rain, and two fingers,
+// another button or the wheel move the view.
+import vectors { Vec2, vec2 }
 import extra/gestures
 import widgets/shortcuts { Command }
 import ./pace { Pace }
 import ./stage
 
-const commands: List<Command<Pace>> = [
-  Command { id: Pace.paused, label: "Pause", keys: "p" },
-  Command { id: Pace.hurried, label: "Hurry", keys: "h" },
-  Command { id: Pace.to_dusk, label: "To dusk", keys: "d" },
+type Wish = pace(Pace) | shower
+
+const commands: List<Command<Wish>> = [
+  Command { id: Wish.pace(:paused), label: "Pause", keys: "p" },
+  Command { id: Wish.pace(:hurried), label: "Hurry", keys: "h" },
+  Command { id: Wish.pace(:to_dusk), label: "To dusk", keys: "d" },
+  Command { id: Wish.shower, label: "Rain on the middle", keys: "r" },
 ]
+
+// A held finger waits this long before it rains, in case it's the first of a pinch.
+const pinch_seconds = 0.2
+
+// A pointer that's calling rain. It's now `at` one point of the window, and has rained as far as
+// `from`.
+data Brush { from: Vec2<F64>, at: Vec2<F64>, seconds_to_wait: F64 }
 
 var listener = shortcuts.Listener()
 var pointers = gestures.Pointers()
+var brush: Brush? = none
 
-pub fn press(event: PointerEvent) { @pointers.press(event) }
-
-pub fn move(event: PointerEvent) {
-  if @pointers.move(event) is some(motion) { stage.look(motion) }
+pub fn press(event: PointerEvent) {
+  @pointers.press(event)
+  @brush = none
+  if @pointers.count() == 1 and event.button == 0 and not event.shift {
+    at = vec2(event.x, event.y)
+    @brush = Brush { from: at, at, seconds_to_wait: if event.touch { pinch_seconds } else { 0.0 } }
+  }
 }
 
-pub fn lift(event: PointerEvent) { @pointers.lift(event) }
+pub fn move(event: PointerEvent) {
+  motion = @pointers.move(event) else return
+  if edit @brush is some(held) { held.at = vec2(event.x, event.y) } else { stage.look(motion) }
+}
 
-pub fn cancel(event: PointerEvent) { @pointers.cancel(event) }
+// The page calls this at each frame.
+pub fn hold(seconds: F64) {
+  held = @brush else return
+  @brush = Brush { ..held, seconds_to_wait: held.seconds_to_wait - seconds }
+  if held.seconds_to_wait <= 0.0 { rain_along_brush() }
+}
+
+pub fn lift(event: PointerEvent) {
+  @pointers.lift(event)
+  rain_along_brush()
+  @brush = none
+}
+
+pub fn cancel(event: PointerEvent) {
+  @pointers.cancel(event)
+  @brush = none
+}
+
+// Rains every few pixels of the way, so that a quick stroke has no gaps.
+fn rain_along_brush() {
+  held = @brush else return
+  steps = ((held.at - held.from).length() / 15.0).ceil().to_int_clamped(1, 300)
+  for step in 1..=steps {
+    at = held.from.mix(held.at, F64(step) / F64(steps))
+    stage.call_shower(at.x, at.y)
+  }
+
+  @brush = Brush { ..held, from: held.at }
+}
 
 pub fn turn_wheel(event: PointerEvent) { stage.look(gestures.wheel(event, always_zooms: true)) }
 
 pub fn press_key(event: KeyEvent) {
-  if @listener.press(event, commands) is some(pace) { stage.toggle(pace) }
-  if gestures.key(event, stage.camera.width, stage.camera.height) is some(motion) {
-    stage.look(motion)
+  (width, height) = (stage.camera.width, stage.camera.height)
+  match @listener.press(event, commands) {
+    some(:pace(pace)) => stage.toggle(pace)
+    some(:shower) => stage.call_shower(width / 2.0, height / 2.0)
+    none => if gestures.key(event, width, height) is some(motion) { stage.look(motion) }
   }
 }

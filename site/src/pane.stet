@@ -1,7 +1,7 @@
 // What the GPU is told about each polygon, and how it's drawn: as a pane of sky, a tile of the
 // mosaic, or bare salt.
 import graphics { Texture }
-import shading { Rgb, saturate, smoothstep }
+import shading { Rgb, Vec2, clamp, saturate, smoothstep }
 import ./calendar { seconds_since }
 import ./crystals
 import ./pan { Pan }
@@ -27,17 +27,23 @@ pub fn Pane.new(pan: Pan, time: F64) -> Pane {
   }
 }
 
-pub fn Pane.color_at(self, spot: Spot, sky: Sky, grain: Texture) -> Rgb {
-  is_water = @spread > 0 and spot.ridge.distance >= (1 - @spread).powi(2) * 0.5 - 0.01
-  floor = if @is_bare and not is_water {
-    spot.bare(sky, grain)
-  } else {
-    reflection = (if is_water { sky } else { @kept }).color_at(spot.at, spot.blur, grain)
-
-    // Crystals grow under the last film of water, so a tile doesn't change as it dries.
-    growth = if is_water { smoothstep(160, 0, @depth) } else { 1 }
-    if growth > 0 { reflection.mix(crystals.over(reflection, spot), growth) } else { reflection }
-  }
-
+// `slope` is how the ripples would tilt any water at this spot.
+pub fn Pane.color_at(self, spot: Spot, slope: Vec2, sky: Sky, grain: Texture) -> Rgb {
+  floor = @floor_color(spot, slope, sky, grain)
   spot.with_ridge(floor, sky, smoothstep(250, 1900, @depth), @gleam)
+}
+
+// Water and tiles ask the sky the same question, and differ in the moment that they ask about.
+fn Pane.floor_color(self, spot: Spot, slope: Vec2, sky: Sky, grain: Texture) -> Rgb {
+  is_water = @spread > 0 and spot.ridge.distance >= (1 - @spread).powi(2) * 0.5 - 0.01
+  if @is_bare and not is_water { return spot.bare(sky, grain) }
+
+  (moment, tilt) = if is_water { (sky, slope) } else { (@kept, Vec2.zero()) }
+  glint = clamp(tilt.dot(sky.sunward()), -1, 1)
+  reflection = moment.color_at(spot.at + tilt * 0.7, spot.blur, grain) * (1 + glint * 0.55)
+    + sky.light().lit * (tilt.length() * 0.3)
+
+  // Crystals grow under the last film of water, so a tile doesn't change as it dries.
+  growth = if is_water { smoothstep(160, 0, @depth) } else { 1 }
+  if growth > 0 { reflection.mix(crystals.over(reflection, spot), growth) } else { reflection }
 }

@@ -76,3 +76,12 @@ pub fn difference(a: TestColor, b: TestColor) -> Int {
 pub fn Visit.row(self, start: Vec2, count: Size) -> List<TestColor> {
   List.filled_by(count, k => @color_at(start + vec2(F32(F64(k) / pixels_per_step), 0)))
 }
+
+// The color in the middle of the polygon that this place is in.
+pub fn Visit.color_of_polygon(self, at: Vec2) -> TestColor {
+  @color_at(@twin.crust.sites[crust.polygon_at(@twin.crust.sites, at)])
+}
+
+pub fn Visit.point_at(self, at: Vec2) {
+  @tab.point_at(css("canvas"), F64(at.x) * pixels_per_step, F64(at.y) * pixels_per_step)
+}

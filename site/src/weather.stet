@@ -1,0 +1,63 @@
+// The rain: the season's squalls, and the showers that the viewer calls.
+import random
+import shading { Vec2, noise, smoothstep, vec2 }
+import ./calendar { Tick, ticks_per_second }
+import ./crust
+import ./flat { Flat }
+import ./lattice { polygon_count }
+
+// How much one drop of a shower deepens its polygon.
+const drop_depth = 100
+
+// A drop is seen for this long, from its fall to its last ripple.
+pub const drop_ticks = 30
+
+pub data Drop { at: Vec2, fell_at: Tick }
+
+// `drops_due` has the number of drops that showers have still to let fall on each polygon.
+pub type Weather { drops_due: List<Size>, pub readonly drops: List<Drop>, dice: random.Rng }
+  where drops_due.size == polygon_count
+
+pub fn Weather.new() -> Weather {
+  Weather { drops_due: List.filled(polygon_count, 0), drops: [], dice: random.new(1) }
+}
+
+// A shower is heaviest in the middle, so its pool dries from the rim inward, in rings of its own.
+// The polygon that's pointed at gets the most, however small the radius.
+pub fn Weather.call_shower(edit self, at: Vec2, radius: F32, sites: [Vec2]) {
+  middle = sites[crust.polygon_at(sites, at)]
+  for id, edit due in @drops_due {
+    outward = (sites[id] - middle).length_squared() / (radius * radius)
+    if outward < 1 { due = max(due, (13 - outward * 9).to_int_clamped(0, 13)) }
+  }
+}
+
+pub fn Weather.tick(edit self, edit flat: Flat, sites: [Vec2]) {
+  now = flat.now
+  @drops.retain(drop => now - drop.fell_at < drop_ticks)
+  if calendar.season(now) == :rains { @squall(now) }
+
+  for id in 0..polygon_count {
+    if @drops_due[id] > 0 and @dice.below(4) == 0 {
+      @drops_due[id] -= 1
+      flat.rain_on(id, drop_depth)
+      at = sites[id] + (@random_point() - 0.5) * 0.7
+      @drops.push(Drop { at, fell_at: now })
+    }
+  }
+}
+
+// The season's rain crosses the flat in patches. It sinks straight through the crust, so it only
+// wets a polygon by raising the water table.
+fn Weather.squall(edit self, now: Tick) {
+  seconds = F32(now % calendar.ticks_per_year) / F32(ticks_per_second)
+  for _ in 0..70 {
+    at = @random_point() * crust.size
+    heaviness = smoothstep(0.38, 0.8, noise(at / 19 + vec2(-0.09, 0.02) * seconds)) + 0.03
+    if F32(@dice.float()) < heaviness * smoothstep(140, 105, seconds) {
+      @drops.push(Drop { at, fell_at: now })
+    }
+  }
+}
+
+fn Weather.random_point(edit self) -> Vec2 { vec2(F32(@dice.float()), F32(@dice.float())) }
