@@ -38,3 +38,29 @@ test "the ridges shift once a year, under the flood" {
     world.advance(385.0)
   }
 }
+
+test "flamingos come every year, never stand on dry salt, and are gone with the water" {
+  set_time_limit(3m)
+  var world = World()
+  for quarter in 1..=4 * 600 * 4 {
+    world.advance(0.25)
+    waders = world.flock.birds.filter(bird => bird.errand is :wading)
+    expect waders.all(bird => world.pan_at(bird.at).is_wet())
+    expect waders.all(bird => 0 < bird.at.x < crust.size.x and 0 < bird.at.y < crust.size.y)
+    if quarter % 2400 == 150 * 4 { expect waders.size == 44 }
+    if quarter % 2400 == 520 * 4 { expect world.flock.birds.is_empty() }
+  }
+}
+
+test "a shower puts up only the flamingos under it, and they land again" {
+  var world = World()
+  world.advance(150.0)
+  spot = world.flock.birds[0].at
+  world.call_shower(spot, 3)
+  for bird in world.flock.birds {
+    expect (bird.errand is :wading) == ((bird.at - spot).length() > 5)
+  }
+
+  world.advance(20.0)
+  expect world.flock.birds.all(bird => bird.errand is :wading)
+}
