@@ -80,7 +80,9 @@ test "the wheel zooms in on the pool under it, and 0 shows the whole flat again"
 
   for _ in 0..8 { visit.tab.scroll_by(css("canvas"), 0.0, -200.0) }
   visit.wait_until(26)
-  expect is_blue(visit.color_at(shore))
+
+  // A flamingo may stand at any one point of the pool.
+  expect visit.row(shore, 60).count(is_blue) > 40
 
   visit.tab.press("0")
   visit.wait_until(27)
@@ -127,4 +129,40 @@ test "each tile has the sky that it dried under, and looks the same at any later
   visit.wait_until(654)
   expect visit.share(pan => dried_between(pan, 436, 452), is_dark) == 0.0
   expect visit.share(pan => dried_between(pan, 326, 342), is_dark) > 0.6
+}
+
+test "flamingos are drawn where they wade and fly, and the waders have reflections" {
+  set_time_limit(3m)
+  var visit = Visit()
+  visit.wait_until(49)
+  birds = visit.twin.flock.birds
+  expect birds.count(bird => bird.errand is :wading) == 11 and birds.size == 22
+  var reflected = 0
+  for bird in birds {
+    lift = vec2(0, (1.4 + bird.height * 1.04) * 0.72)
+    body = visit.color_at(bird.at - lift)
+    expect body.r > 200 and body.r > body.g + 40
+    if bird.errand is not :wading { continue }
+    below = visit.color_at(bird.at + lift)
+    if below.r > below.g { reflected += 1 }
+  }
+
+  // A bird by the shore has its reflection cut off by the salt.
+  expect reflected >= 8
+}
+
+test "a shower is seen falling, and then rings the water" {
+  set_time_limit(3m)
+  var visit = Visit()
+  visit.wait_until(172)
+  start = vec2(27, 4)
+  expect visit.rough_pixels(start) == 0
+
+  visit.point_at(vec2(30, 4))
+  visit.tab.pointer_down()
+  wait(250ms)
+  expect visit.rough_pixels(start) > 4  // No drop has landed yet, so these are its streaks.
+
+  visit.wait_until(174)
+  expect visit.rough_pixels(start + vec2(0, 2.5)) > 4  // The streaks lean away from this row.
 }

@@ -32,8 +32,8 @@ const keys: [Key; _] = [
   key(7.0, [0x4f9fdc, 0x86cbe6, 0xc4ece8, 0xfffaf0, 0xa9bcd8, 0xfff8f0]),
   key(9.0, [0x2470d0, 0x3f97e4, 0x7cc6f2, 0xffffff, 0x9fb5d8, 0xfffdfa]),
   key(12.0, [0x1453bc, 0x2273d6, 0x469eea, 0xffffff, 0x9cb4da, 0xffffff]),
-  key(15.5, [0x2468c8, 0x4091e0, 0x86c6f0, 0xfffdf6, 0x9db0d6, 0xfffcf4]),
-  key(16.9, [0x4f8cd6, 0x9cc2e2, 0xf6e6c6, 0xfff3d8, 0xa9a8c8, 0xfff3e0]),
+  key(16.2, [0x2468c8, 0x4091e0, 0x86c6f0, 0xfffdf6, 0x9db0d6, 0xfffcf4]),
+  key(17.0, [0x4f8cd6, 0x9cc2e2, 0xf6e6c6, 0xfff3d8, 0xa9a8c8, 0xfff3e0]),
   key(17.4, [0xdcb0ac, 0xffc588, 0xffe296, 0xfff2c8, 0xcf9490, 0xffe6c8]),
   key(18.0, [0xb884b0, 0xffa46c, 0xffcc70, 0xffe6c0, 0xc4647c, 0xffd4b4]),
   key(18.5, [0x7a4c9a, 0xe0647a, 0xff9450, 0xffb488, 0x803c78, 0xe8b4b4]),

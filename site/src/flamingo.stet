@@ -1,7 +1,7 @@
 // How one flamingo moves. It wades while the water lasts, and flies when it has to.
-import extra/space { signed_angle_between }
 import math { tau }
 import shading { Vec2, clamp, direction, mix, modulo, random, sin, smoothstep }
+import extra/space { signed_angle_between }
 
 const wading_speed: F32 = 0.5
 const flying_speed: F32 = 6
@@ -13,8 +13,8 @@ const landing_distance: F32 = 4
 pub type Errand = wading | flying_to(Vec2) | leaving
 
 // `stride` and `wingbeat` are the angles that its legs and wings have reached in their cycles, and
-// `appetite` is the same for its slow round of walking and feeding. `wings` runs from folded at 0.0 to
-// spread at 1.0. `quirk` is a number from 0.0 to 1.0 that makes it a little unlike the others.
+// `appetite` is the same for its slow round of walking and feeding. `wings` runs from folded at 0.0
+// to spread at 1.0. `quirk` is a number from 0.0 to 1.0 that makes it a little unlike the others.
 pub data Flamingo {
   at: Vec2,
   quirk: F32,

@@ -1,7 +1,7 @@
 // Where the flamingos go. They come with the rains, follow the water as it shrinks, and leave
 // when the last pool is too shallow.
 import math { tau }
-import shading { Vec2, direction, random, vec2 }
+import shading { Vec2, direction, random, tanh, vec2 }
 import ./calendar { ticks_per_second }
 import ./crust { Crust }
 import ./flamingo { Flamingo }
@@ -31,7 +31,9 @@ pub fn Pools.new(crust: Crust, flat: Flat) -> Pools {
   Pools { crust, level: calendar.water_table(flat.now), now: flat.now }
 }
 
-fn Pools.depth_at(self, at: Vec2) -> Int { @level - @crust.floors[crust.polygon_at(@crust.sites, at)] }
+fn Pools.depth_at(self, at: Vec2) -> Int {
+  @level - @crust.floors[crust.polygon_at(@crust.sites, at)]
+}
 
 // Of many random places, the nearest that's deep enough to land in.
 fn Pools.landing_near(self, wanted: Vec2, seed: Int) -> Vec2? {
@@ -50,7 +52,9 @@ fn random_point(seed: Int) -> Vec2 { vec2(random(seed * 2), random(seed * 2 + 1)
 
 // Brings in a skein, in a V from the west, if one is due at this tick.
 pub fn Flock.welcome(edit self, pools: Pools) {
-  if not arrivals.any(second => second * ticks_per_second == pools.now % calendar.ticks_per_year) { return }
+  if not arrivals.any(second => second * ticks_per_second == pools.now % calendar.ticks_per_year) {
+    return
+  }
 
   choices = List.filled_by(6, k => random_point(pools.now + k) * crust.size)
   emptiest = choices.max_by(at => @birds.map(bird => (bird.at - at).length()).min() else 0)
@@ -79,7 +83,9 @@ pub fn Flock.step(edit self, pools: Pools, seconds: F32) {
     keep_to_water(edit bird, pools, pools.now + k)
   }
 
-  @birds.retain(bird => bird.errand is not :leaving or (bird.at - crust.size / 2).length() < horizon)
+  @birds.retain(
+    bird => bird.errand is not :leaving or (bird.at - crust.size / 2).length() < horizon
+  )
 }
 
 // If the place where it stands or means to land is nearly dry, it looks for another.
@@ -91,17 +97,23 @@ fn keep_to_water(edit bird: Flamingo, pools: Pools, seed: Int) {
   }
 
   if pools.depth_at(place) >= least_depth { return }
-  bird.errand = if pools.landing_near(place, seed) is some(goal) { :flying_to(goal) } else { :leaving }
+  bird.errand = if pools.landing_near(place, seed) is some(goal) {
+    :flying_to(goal)
+  } else {
+    :leaving
+  }
 }
 
 // The way that a wader wants to walk: with its neighbors but not into them, and away from the shore
 // and the edge of the picture.
 fn wish(bird: Flamingo, waders: [Flamingo], pools: Pools) -> Vec2 {
-  var sum = direction(F32(pools.now % 2400) / 2400 * tau + bird.quirk * 4) * 0.7
+  // It wanders mostly across the picture, where its profile shows best.
+  whim = direction(F32(pools.now % 2400) / 2400 * tau + bird.quirk * 3)
+  var sum = vec2(tanh(whim.x * 6) * 1.3, whim.y * 0.3)
   for other in waders {
     away = bird.at - other.at
-    if away.length() < 3 { sum += away.normalize_or_zero() * ((3 - away.length()) * 2) }
-    if away.length() < 9 { sum += direction(other.heading) * 0.1 - away * 0.02 }
+    if away.length() < 4 { sum += away.normalize_or_zero() * (4 - away.length()) }
+    if away.length() < 9 { sum += direction(other.heading) * 0.1 - away * 0.012 }
   }
 
   if pools.depth_at(bird.at) < shallow_depth { sum += pools.downhill(bird.at) * 3 }

@@ -1,7 +1,7 @@
 // What the GPU is told about each polygon, and how it's drawn: as a pane of sky, a tile of the
 // mosaic, or bare salt.
 import graphics { Texture }
-import shading { Rgb, Vec2, clamp, saturate, smoothstep }
+import shading { Rgb, Rgba, Vec2, clamp, rgb, saturate, smoothstep }
 import ./calendar { seconds_since }
 import ./crystals
 import ./pan { Pan }
@@ -27,15 +27,29 @@ pub fn Pane.new(pan: Pan, time: F64) -> Pane {
   }
 }
 
-// `slope` is how the ripples would tilt any water at this spot.
-pub fn Pane.color_at(self, spot: Spot, slope: Vec2, sky: Sky, grain: Texture) -> Rgb {
-  floor = @floor_color(spot, slope, sky, grain)
-  spot.with_ridge(floor, sky, smoothstep(250, 1900, @depth), @gleam)
+// What any water at a spot would show besides the sky: the ripples' `slope`, and the birds'
+// reflections.
+pub data Surface { slope: Vec2, birds: Rgba }
+
+pub fn Pane.color_at(self, spot: Spot, surface: Surface, sky: Sky, grain: Texture) -> Rgb {
+  var floor = @floor_color(spot, surface.slope, sky, grain)
+  if @has_water_at(spot) {
+    floor = floor * (1 - surface.birds.a * 0.5) + surface.birds.rgb() * 0.3
+  } else {
+    // On dry salt, the same shape serves as a bird's shadow.
+    floor = floor.mix(floor * rgb(0.66, 0.72, 0.85), surface.birds.a)
+  }
+
+  spot.with_ridge(floor, sky, smoothstep(550, 2000, @depth), @gleam)
+}
+
+fn Pane.has_water_at(self, spot: Spot) -> Bool {
+  @spread > 0 and spot.ridge.distance >= (1 - @spread).powi(2) * 0.5 - 0.01
 }
 
 // Water and tiles ask the sky the same question, and differ in the moment that they ask about.
 fn Pane.floor_color(self, spot: Spot, slope: Vec2, sky: Sky, grain: Texture) -> Rgb {
-  is_water = @spread > 0 and spot.ridge.distance >= (1 - @spread).powi(2) * 0.5 - 0.01
+  is_water = @has_water_at(spot)
   if @is_bare and not is_water { return spot.bare(sky, grain) }
 
   (moment, tilt) = if is_water { (sky, slope) } else { (@kept, Vec2.zero()) }

@@ -1,61 +1,94 @@
-// Draws the world.
+// Draws the world: first what lies on the water, then the ground, and then the birds and the rain.
 import browser
 import gpu { Buffer }
 import graphics { Frame, RenderPass, Texture }
-import shading { Camera2d, transparent, white }
-import ./pane { Pane }
+import shading { Camera2d, random, transparent, white }
+import ./pane { Pane, Surface }
+import ./plumage
 import ./ripples { Ripple, streak_color }
 import ./salt { Spot }
 import ./sky { Sky }
+import ./stroke { Stroke }
 import ./world { World }
+
+// What every pass of one frame needs. `blur` is the width of a pixel.
+data Scene { view: Camera2d, blur: F32, sky: Sky }
 
 pub fn draw(canvas: HTMLCanvasElement, world: World, view: Camera2d, grain: Texture) {
   var frame = Frame.new(canvas)
-  sky = Sky.at(world.time())
-  light = sky.light().ground
-  blur = view.size.y / F32(frame.height)
-  rings = Buffer.of(world.weather.drops.map(drop => Ripple.of(drop, world.time())))
-
-  slopes = frame.render_to_texture(
-    frame.width,
-    frame.height,
-    transparent,
-    format: :rg16_float,
-    (edit pass) => {
-      pass.camera = view
-      pass.draw_quads(
-        rings,
-        :sum,
-        ring => ring.quad(),
-        (pixel, ring) => ring.slope_at(pixel.position_2d()),
-      )
-    },
+  (width, height) = (frame.width, frame.height)
+  scene = Scene { view, blur: view.size.y / F32(height), sky: Sky.at(world.time()) }
+  birds = world.flock.birds.sorted_by(bird => bird.at.y + bird.height * 10)
+  rings = Buffer.of(
+    world.weather.drops.map(drop => Ripple.of(drop, world.time())) + birds.flat_map(ripples.around)
   )
 
+  slopes = frame.render_to_texture(width, height, transparent, format: :rg16_float, (edit pass) => {
+    scene.draw_rings(edit pass, rings)
+  })
+
+  reflections = frame.render_to_texture(width, height, transparent, (edit pass) => {
+    scene.draw_strokes(edit pass, birds.flat_map(plumage.reflection))
+  })
+
   frame.render_to_screen(white, (edit pass) => {
-    pass.camera = view
-    draw_ground(edit pass, world, sky, blur, slopes, grain)
-    pass.draw_quads(
-      rings,
-      :alpha,
-      ring => ring.streak(view),
-      (pixel, _) => streak_color(pixel.uv, light),
-    )
+    scene.draw_ground(edit pass, world, slopes, reflections, grain)
+    scene.draw_strokes(edit pass, birds.flat_map(plumage.figure))
+    scene.draw_rain(edit pass, rings)
   })
 }
 
-fn draw_ground(
+fn Scene.draw_ground(
+  self,
   edit pass: RenderPass,
   world: World,
-  sky: Sky,
-  blur: F32,
   slopes: Texture,
+  reflections: Texture,
   grain: Texture,
 ) {
   sites = Buffer.of(world.crust.sites)
   panes = Buffer.of(world.flat.pans.map(pan => Pane.new(pan, world.time())))
+  pass.camera = @view
   pass.fill(pixel => {
-    spot = Spot.new(pixel.position_2d(), blur, sites.items(), grain)
-    panes.items()[spot.id].color_at(spot, slopes.sample(pixel.uv).rg(), sky, grain)
+    spot = Spot.new(pixel.position_2d(), @blur, sites.items(), grain)
+    slope = slopes.sample(pixel.uv).rg()
+    surface = Surface { slope, birds: reflections.sample(pixel.uv + slope * 0.15 / @view.size) }
+
+    // A trace of noise keeps the sky's long gradients from showing bands.
+    dither = 0.992 + random(pixel.column() % 1024 * 1024 + pixel.row() % 1024) * 0.016
+    panes.items()[spot.id].color_at(spot, surface, @sky, grain) * dither
   })
+}
+
+fn Scene.draw_rings(self, edit pass: RenderPass, rings: Buffer<Ripple>) {
+  pass.camera = @view
+  pass.draw_quads(
+    rings,
+    :sum,
+    ring => ring.quad(),
+    (pixel, ring) => ring.slope_at(pixel.position_2d()),
+  )
+}
+
+fn Scene.draw_strokes(self, edit pass: RenderPass, strokes: [Stroke]) {
+  // The birds are lit a little more than the salt, so that they can still be seen among the stars.
+  light = @sky.light().ground.mix(white, 0.2)
+  pass.camera = @view
+  pass.draw_quads(
+    Buffer.of(strokes),
+    :alpha,
+    mark => mark.quad(@blur),
+    (pixel, mark) => mark.color_at(pixel.position_2d(), @blur, light),
+  )
+}
+
+fn Scene.draw_rain(self, edit pass: RenderPass, rings: Buffer<Ripple>) {
+  light = @sky.light().ground
+  pass.camera = @view
+  pass.draw_quads(
+    rings,
+    :alpha,
+    ring => ring.streak(@view),
+    (pixel, _) => streak_color(pixel.uv, light),
+  )
 }

@@ -1,7 +1,9 @@
 // The rings that spread on the water, and the falling drops that start them.
+import math { tau }
 import shading {
-  Camera2d, Quad, Rgb, Rgba, Vec2, exp, rgb, rgba, saturate, sin, smoothstep, sqrt, vec2,
+  Camera2d, Quad, Rgb, Rgba, Vec2, exp, fract, rgb, rgba, saturate, sin, smoothstep, sqrt, vec2,
 }
+import ./flamingo { Flamingo }
 import ./weather { Drop, drop_ticks }
 
 // As `age` goes from 0.0 to 1.0, the ring spreads to its `reach` and dies away.
@@ -13,6 +15,16 @@ const falling: F32 = 0.2
 pub fn Ripple.of(drop: Drop, time: F64) -> Ripple {
   life = F32(time - F64(drop.fell_at)) / F32(drop_ticks)
   Ripple { at: drop.at, age: (life - falling) / (1 - falling), reach: 0.8 }
+}
+
+// A wading bird sets off a ring with each step.
+pub fn around(bird: Flamingo) -> List<Ripple> {
+  if bird.errand is not :wading { return [] }
+  List.filled_by(2, leg => Ripple {
+    at: bird.at,
+    age: fract(bird.stride / tau + F32(leg) / 2),
+    reach: 1.9,
+  })
 }
 
 pub fn Ripple.quad(self) -> Quad {

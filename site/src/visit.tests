@@ -85,3 +85,9 @@ pub fn Visit.color_of_polygon(self, at: Vec2) -> TestColor {
 pub fn Visit.point_at(self, at: Vec2) {
   @tab.point_at(css("canvas"), F64(at.x) * pixels_per_step, F64(at.y) * pixels_per_step)
 }
+
+// How many pixels differ sharply from the one before, in a row six polygons long.
+pub fn Visit.rough_pixels(self, start: Vec2) -> Int {
+  colors = @row(start, 49)
+  List.filled_by(48, k => difference(colors[k], colors[k + 1])).count(step => step >= 14)
+}
