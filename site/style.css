@@ -5,7 +5,7 @@
 :root { --glass: rgb(16 22 52 / 0.86); --apricot: #ffc48e; --font-heading: "Iowan Old Style", Palatino, Georgia, serif; }
 
 html, body { margin: 0; height: 100%; overflow: hidden; background: #f2f1f0; }
-canvas { position: fixed; inset: 0; width: 100%; height: 100%; touch-action: none; }
+canvas { position: fixed; inset: 0; width: 100%; height: 100%; touch-action: none; cursor: crosshair; }
 
 .controls, .notice {
   position: fixed; left: 50%; translate: -50%; width: max-content; max-width: calc(100vw - 1.5rem);
@@ -13,6 +13,9 @@ canvas { position: fixed; inset: 0; width: 100%; height: 100%; touch-action: non
 }
 
 .notice { top: 1rem; margin: 0; padding: 0.6rem 1.2rem; text-align: center; pointer-events: none; }
+.notice h1 { margin: 0; font: italic 1.5rem/1.4 var(--font-heading); }
+.notice p { margin: 0; font-size: 0.85rem; opacity: 0.85; }
+.notice.kept { top: auto; bottom: 5.1rem; padding: 0.25rem 0.8rem; font-size: 0.78rem; font-variant-numeric: tabular-nums; }
 
 .controls { bottom: 1rem; display: flex; align-items: center; gap: 0.2rem; padding: 0.5rem 0.7rem 0.65rem 1.1rem; overflow: hidden; }
 .controls button { color: inherit; }

@@ -3,6 +3,7 @@ import browser
 import gpu
 import graphics
 import widgets/tooltips { Tooltips }
+import ./captions { Captions }
 import ./controls { Controls }
 import ./grain
 import ./hand
@@ -49,16 +50,20 @@ view Page() {
   <main class="dark" on.keydown={hand.press_key(event)}>
     <canvas
       role="img"
-      aria-label="The Uyuni salt flat, seen from above."
+      aria-label="The Uyuni salt flat, seen from above. Pools reflect the sky, and dry into a mosaic of it. Press anywhere, or press R, to call a shower. The arrow keys, + and - move the view."
       on.mount={@screen = element}
       on.pointerdown={hand.press(event)}
       on.pointermove={hand.move(event)}
       on.pointerup={hand.lift(event)}
       on.pointercancel={hand.cancel(event)}
+      on.pointerleave={hand.leave()}
       on.wheel.prevent={hand.turn_wheel(event)}
       on.contextmenu={event.prevent_default()}
     ></canvas>
-    if @has_gpu == false { <p class="notice">"This page needs WebGPU."</p> } else { <Controls/> }
+    if @has_gpu == false { <p class="notice">"This page needs WebGPU."</p> } else { 
+      <Captions/>
+      <Controls/>
+    }
     <Tooltips/>
   </main>
 }

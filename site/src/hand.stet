@@ -26,6 +26,9 @@ var listener = shortcuts.Listener()
 var pointers = gestures.Pointers()
 var brush: Brush? = none
 
+// Where the mouse is, while it's over the picture.
+pub var hovering: Vec2<F64>? = none
+
 pub fn press(event: PointerEvent) {
   @pointers.press(event)
   @brush = none
@@ -36,9 +39,12 @@ pub fn press(event: PointerEvent) {
 }
 
 pub fn move(event: PointerEvent) {
+  if not event.touch { @hovering = vec2(event.x, event.y) }
   motion = @pointers.move(event) else return
   if edit @brush is some(held) { held.at = vec2(event.x, event.y) } else { stage.look(motion) }
 }
+
+pub fn leave() { @hovering = none }
 
 // The page calls this at each frame.
 pub fn hold(seconds: F64) {

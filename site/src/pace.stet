@@ -10,7 +10,7 @@ pub table Pace | speed: F64 {
 }
 
 // A shower that's called at this hour dries under the sunset.
-const dusk_hour = 17.0
+pub const dusk_hour = 17.0
 
 // Moves the world on by this many of the viewer's seconds. A run to dusk ends when it gets there.
 pub fn Pace.run(edit self, edit world: World, seconds: F64) {

@@ -1,0 +1,38 @@
+// The few words that lie over the picture: a greeting, a hint, and the moment that a tile holds.
+import ./calendar { Tick, ticks_per_second }
+import ./hand
+import ./pace { dusk_hour }
+import ./pan { Pan }
+import ./stage
+
+const greeting_ticks = 20 * ticks_per_second
+
+pub view Captions() {
+  live now = stage.world.flat.now
+  live kept = hand.hovering.map(
+    at => moment_kept(stage.world.pan_at(stage.camera.place_under(at.x, at.y)))
+  ) else none
+
+  if @now < greeting_ticks and not stage.has_called_shower {
+    <header class="notice">
+      <h1>"The Salt Keeps the Sky"</h1>
+      <p>"Press or drag to call a shower. Scroll or pinch to look closer."</p>
+    </header>
+  }
+  if is_time_for_hint(@now) {
+    <p class="notice">"A shower called now will dry under the sunset."</p>
+  }
+  if @kept is some(tick) {
+    <p class="notice kept">"Dried at {calendar.clock(tick)}, year {calendar.year(tick)}"</p>
+  }
+}
+
+fn moment_kept(pan: Pan) -> Tick? {
+  if pan.is_wet() { none } else { pan.dried_at }
+}
+
+// The hint comes as each dusk of the first dry season begins.
+fn is_time_for_hint(now: Tick) -> Bool {
+  calendar.drying_start < now < calendar.ticks_per_year
+    and dusk_hour <= calendar.hour(F64(now)) < dusk_hour + 0.6
+}
