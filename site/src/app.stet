@@ -60,7 +60,9 @@ view Page() {
       on.wheel.prevent={hand.turn_wheel(event)}
       on.contextmenu={event.prevent_default()}
     ></canvas>
-    if @has_gpu == false { <p class="notice">"This page needs WebGPU."</p> } else { 
+    if @has_gpu == false {
+      <p class="notice">"This page needs WebGPU."</p>
+    } else {
       <Captions/>
       <Controls/>
     }

@@ -166,3 +166,15 @@ test "a shower is seen falling, and then rings the water" {
   visit.wait_until(174)
   expect visit.rough_pixels(start + vec2(0, 2.5)) > 4  // The streaks lean away from this row.
 }
+
+test "a rainbow stands as the rains end, with red outside green, and then fades" {
+  set_time_limit(3m)
+  var visit = Visit()
+  visit.wait_until(140)
+  bow = visit.row(vec2(47, 16), 110)
+  green = bow.find_where(color => color.g > max(color.r, color.b) + 10) else panic("no green")
+  expect bow[green..].any(color => color.r > color.g + 10)
+
+  visit.wait_until(166)
+  expect not visit.row(vec2(47, 16), 110).any(color => color.g > max(color.r, color.b))
+}

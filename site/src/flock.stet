@@ -1,8 +1,8 @@
 // Where the flamingos go. They come with the rains, follow the water as it shrinks, and leave
-// when the last pool is too shallow.
+// before the last pool dries.
 import math { tau }
 import shading { Vec2, direction, random, tanh, vec2 }
-import ./calendar { ticks_per_second }
+import ./calendar { Tick, ticks_per_second }
 import ./crust { Crust }
 import ./flamingo { Flamingo }
 import ./flat { Flat }
@@ -17,6 +17,9 @@ const landing_depth = 700
 const shallow_depth = 900
 const least_depth = 120
 
+// The waders drift east and back again in this time.
+const wander_ticks = 120 * ticks_per_second
+
 // Once it's this far from the middle of the flat, a bird that's leaving is out of sight.
 const horizon: F32 = 60
 
@@ -25,7 +28,7 @@ pub type Flock { pub readonly birds: List<Flamingo> }
 pub fn Flock.new() -> Flock { Flock { birds: [] } }
 
 // The lasting water, as the birds see it. They take no notice of what a shower leaves.
-pub type Pools { crust: read Crust, level: Int, now: Int }
+pub type Pools { crust: read Crust, level: Int, now: Tick }
 
 pub fn Pools.new(crust: Crust, flat: Flat) -> Pools {
   Pools { crust, level: calendar.water_table(flat.now), now: flat.now }
@@ -80,12 +83,19 @@ pub fn Flock.step(edit self, pools: Pools, seconds: F32) {
       :leaving => bird.fly(bird.at + vec2(40, -14), seconds)
     }
 
+    if has_stayed_long_enough(bird, pools) { bird.errand = :leaving }
     keep_to_water(edit bird, pools, pools.now + k)
   }
 
   @birds.retain(
     bird => bird.errand is not :leaving or (bird.at - crust.size / 2).length() < horizon
   )
+}
+
+// The flock leaves in four parties as the water falls, so that the last pools aren't crowded.
+fn has_stayed_long_enough(bird: Flamingo, pools: Pools) -> Bool {
+  party = (bird.quirk * 4).to_int_clamped(0, 3)
+  calendar.season(pools.now) == :drying and pools.level < 900 + party * 1600
 }
 
 // If the place where it stands or means to land is nearly dry, it looks for another.
@@ -108,7 +118,7 @@ fn keep_to_water(edit bird: Flamingo, pools: Pools, seed: Int) {
 // and the edge of the picture.
 fn wish(bird: Flamingo, waders: [Flamingo], pools: Pools) -> Vec2 {
   // It wanders mostly across the picture, where its profile shows best.
-  whim = direction(F32(pools.now % 2400) / 2400 * tau + bird.quirk * 3)
+  whim = direction(F32(pools.now % wander_ticks) / F32(wander_ticks) * tau + bird.quirk * 3)
   var sum = vec2(tanh(whim.x * 6) * 1.3, whim.y * 0.3)
   for other in waders {
     away = bird.at - other.at

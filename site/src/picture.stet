@@ -72,7 +72,7 @@ fn Scene.draw_rings(self, edit pass: RenderPass, rings: Buffer<Ripple>) {
 
 fn Scene.draw_strokes(self, edit pass: RenderPass, strokes: [Stroke]) {
   // The birds are lit a little more than the salt, so that they can still be seen among the stars.
-  light = @sky.light().ground.mix(white, 0.2)
+  light = @sky.light().ground.mix(white, 0.38)
   pass.camera = @view
   pass.draw_quads(
     Buffer.of(strokes),

@@ -1,6 +1,6 @@
 // How the salt looks: its white floors and its ridges.
 import graphics { Texture }
-import shading { Rgb, Vec2, rgb, smoothstep, vec2, white }
+import shading { Rgb, Vec2, random, rgb, saturate, smoothstep, vec2, white }
 import ./clouds
 import ./crust { Ridge }
 import ./lattice { PolygonId }
@@ -8,27 +8,20 @@ import ./sky { Sky }
 
 // One pixel's place on the ground. `blur` is the pixel's width, and `grit` is fine noise around
 // 0.0.
-pub data Spot { at: Vec2, id: PolygonId, site: Vec2, ridge: Ridge, grit: F32, blur: F32 }
+pub data Spot { at: Vec2, id: PolygonId, ridge: Ridge, grit: F32, blur: F32 }
 
 pub fn Spot.new(at: Vec2, blur: F32, sites: [Vec2], grain: Texture) -> Spot {
   // A little wobble keeps the ridges from looking ruled.
   wobbled = at + (grain.sample(at * 0.17).rg() - 0.5) * 0.2
   id = crust.polygon_at(sites, wobbled)
   ridge = crust.nearest_ridge(sites, id, wobbled)
-  Spot {
-    at,
-    id,
-    site: sites[id],
-    ridge,
-    grit: grain.sample(at.rotate(vec2(1.1, 0.6))).b - 0.5,
-    blur,
-  }
+  grit = grain.sample(at.rotate(vec2(1.1, 0.6))).b - 0.5
+  Spot { at, id, ridge, grit, blur }
 }
 
 pub fn Spot.bare(self, sky: Sky, grain: Texture) -> Rgb {
   shade = white.mix(rgb(0.86, 0.895, 0.96), clouds.shadow(@at, sky, grain))
-  sky.light().ground * shade * rgb(0.9, 0.905, 0.91)
-    * (0.97 + shading.random(@id) * 0.05 + @grit * 0.12)
+  sky.light().ground * shade * rgb(0.9, 0.905, 0.91) * (0.97 + random(@id) * 0.05 + @grit * 0.12)
 }
 
 // Draws the ridge and its shadow over the floor's color. As `drowned` goes from 0.0 to 1.0, the
@@ -41,8 +34,9 @@ pub fn Spot.with_ridge(self, floor: Rgb, sky: Sky, drowned: F32, gleam: F32) -> 
 
   // At night the ridges are as dark as the lead in a stained window.
   ground = sky.light().ground
+  flank = saturate(@ridge.distance / width)
   crest = ground.mix(ground * ground, sky.darkness()).mix(rgb(1.3, 1.25, 1.1), gleam)
-    * (0.97 + facing * 0.1 + @grit * 0.2)
+    * (1 + (facing * 0.2 - 0.1) * flank + @grit * 0.45)
   cover = smoothstep(width + @blur * 0.7, width - @blur * 0.7, @ridge.distance)
   shaded.mix(crest, cover * (1 - drowned).powi(2))
 }

@@ -2,7 +2,7 @@
 // the same picture, and a dry polygon can show its own moment again exactly.
 import graphics { Texture }
 import math { tau }
-import shading { Rgb, Vec2, cos, exp, saturate, sin, smoothstep, vec2, white }
+import shading { Rgb, Vec2, cos, exp, rgb, saturate, sin, smoothstep, vec2, white }
 import ./calendar
 import ./clouds
 import ./crust
@@ -15,7 +15,7 @@ const wind_cycle_ticks = 50_000.0
 
 // `phase` says which of daylight's colors it has. `drift` runs from 0.0 to 1.0 over the wind's
 // cycle.
-pub data Sky { hour: F32, phase: F32, drift: F32, cloudiness: F32 }
+pub data Sky { hour: F32, phase: F32, drift: F32, cloudiness: F32, rainbow: F32 }
 
 pub fn Sky.at(ticks: F64) -> Sky {
   hour = F32(calendar.hour(ticks))
@@ -25,7 +25,10 @@ pub fn Sky.at(ticks: F64) -> Sky {
   of_year = F32(ticks / F64(calendar.ticks_per_year) % 1.0)
   cloudiness =
     0.15 + smoothstep(0.2, 1, cos((of_year - 0.24) * tau)) * 0.85 - darkness_at(hour) * 1.3
-  Sky { hour, phase: daylight.phase(hour), drift, cloudiness }
+
+  // A rainbow stands for half a minute as the rains end.
+  rainbow = smoothstep(0.04, 0.015, (of_year - 0.235).abs())
+  Sky { hour, phase: daylight.phase(hour), drift, cloudiness, rainbow }
 }
 
 pub fn Sky.light(self) -> Light { Light.at(@phase) }
@@ -42,7 +45,7 @@ pub fn Sky.sunward(self) -> Vec2 { (@sun() - crust.size / 2).normalize_or_zero()
 // From 0.0 by day to 1.0 once the stars are all out.
 pub fn Sky.darkness(self) -> F32 { darkness_at(@hour) }
 
-fn darkness_at(hour: F32) -> F32 { smoothstep(6.5, 7.7, (hour - 12).abs()) }
+fn darkness_at(hour: F32) -> F32 { smoothstep(6.5, 7.4, (hour - 12).abs()) }
 
 pub fn Sky.color_at(self, at: Vec2, blur: F32, grain: Texture) -> Rgb {
   light = @light()
@@ -55,7 +58,7 @@ fn Sky.behind_clouds(self, at: Vec2, blur: F32, light: Light, grain: Texture) ->
     .mix(light.middle, smoothstep(100, 35, distance))
     .mix(light.sunward, smoothstep(55, 0, distance))
   sunlit = open.mix(light.lit.mix(white, 0.4) * 1.1, @glare(distance))
-  if @darkness() == 0 { return sunlit }
+  if @darkness() == 0 { return @with_rainbow(sunlit, at) }
   sunlit + stars.light_at(at, blur, self, grain) * @darkness()
 }
 
@@ -63,4 +66,15 @@ fn Sky.behind_clouds(self, at: Vec2, blur: F32, light: Light, grain: Texture) ->
 fn Sky.glare(self, distance: F32) -> F32 {
   halo = exp(-distance * 0.5) * 0.9 + exp(-distance * 0.16) * 0.18
   saturate(smoothstep(1.2, 0.8, distance) + halo) * smoothstep(6.6, 5.9, (@hour - 12).abs())
+}
+
+// The bow is on the far side from the afternoon sun. `across` runs from violet at -1.0 to red at
+// 1.0.
+fn Sky.with_rainbow(self, behind: Rgb, at: Vec2) -> Rgb {
+  across = ((at - crust.size * vec2(0.4, 1.05)).length() - 41) / 2
+  color = rgb(0.55, 0, -0.7).map(peak => exp(-(across - peak).powi(2) * 5))
+    + rgb(0.5, 0, 0.5) * smoothstep(-0.5, -1, across)
+  strength = smoothstep(1.35, 0.4, across.abs()) * smoothstep(26, 54, at.x)
+    * smoothstep(54, 18, at.y) * @rainbow
+  behind.mix(color * rgb(1.1, 1.05, 0.9) + rgb(0.2, 0.2, 0.08), strength * 0.42)
 }

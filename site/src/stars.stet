@@ -14,7 +14,7 @@ pub fn light_at(at: Vec2, blur: F32, sky: Sky, grain: Texture) -> Rgb {
   on_chart = (at - pole).rotate(direction(0.45 - from_midnight * 0.03)) + vec2(0, 28)
   band = exp(-((on_chart.y + sin(on_chart.x * 0.06) * 2) / 9).powi(2))
   faint = field(on_chart, 0.42, 0.012, blur, sky) * (0.3 + band * 0.8)
-  plain = field(on_chart.rotate(direction(1)), 0.85, 0.03, blur, sky) * 2.4
+  plain = field(on_chart.rotate(direction(1)), 0.72, 0.034, blur, sky) * 3
   bright = field(on_chart.rotate(direction(2)), 4.3, 0.07, blur, sky) * 4
   milky_way(on_chart, band, grain) + faint + plain + bright + meteor(at, sky)
 }
@@ -24,7 +24,7 @@ fn field(on_chart: Vec2, spacing: F32, radius: F32, blur: F32, sky: Sky) -> Rgb 
   square = (on_chart / spacing).map(floor)
   seed = ((square.x + 500) * 1000 + square.y + 500).to_int_clamped(0, 1_000_000) * 4
   center = (square + 0.2 + vec2(random(seed), random(seed + 1)) * 0.6) * spacing
-  (brightness, kind) = (random(seed + 2).powi(4), random(seed + 3))
+  (brightness, kind) = (random(seed + 2).powi(3), random(seed + 3))
 
   drawn = max(radius, blur * 0.62)
   distance = (on_chart - center).length()

@@ -48,6 +48,7 @@ test "flamingos come every year, never stand on dry salt, and are gone with the 
     expect waders.all(bird => world.pan_at(bird.at).is_wet())
     expect waders.all(bird => 0 < bird.at.x < crust.size.x and 0 < bird.at.y < crust.size.y)
     if quarter % 2400 == 150 * 4 { expect waders.size == 44 }
+    if quarter % 2400 == 455 * 4 { expect 0 < waders.size < 22 }
     if quarter % 2400 == 520 * 4 { expect world.flock.birds.is_empty() }
   }
 }
