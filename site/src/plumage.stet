@@ -6,7 +6,7 @@ import ./flamingo { Flamingo }
 import ./stroke { Dab, Stroke }
 
 // How far up the picture a unit of height goes. A reflection goes as far down.
-pub const lean: F32 = 0.72
+const lean: F32 = 0.72
 
 const blush = srgb(0xffcfd0)
 const pink = srgb(0xff8fa6)

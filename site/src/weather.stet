@@ -51,10 +51,11 @@ pub fn Weather.tick(edit self, edit flat: Flat, sites: [Vec2]) {
 // wets a polygon by raising the water table.
 fn Weather.squall(edit self, now: Tick) {
   seconds = F32(now % calendar.ticks_per_year) / F32(ticks_per_second)
+  seconds_left = F32(calendar.mirror_start / ticks_per_second) - seconds
   for _ in 0..70 {
     at = @random_point() * crust.size
     heaviness = smoothstep(0.38, 0.8, noise(at / 19 + vec2(-0.09, 0.02) * seconds)) + 0.03
-    if F32(@dice.float()) < heaviness * smoothstep(140, 105, seconds) {
+    if F32(@dice.float()) < heaviness * smoothstep(0, 35, seconds_left) {
       @drops.push(Drop { at, fell_at: now })
     }
   }

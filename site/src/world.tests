@@ -1,4 +1,4 @@
-import shading { vec2 }
+import shading { random, vec2 }
 
 test "a shower wets the spot, runs toward the hollow, and leaves new moments only where it went" {
   set_time_limit(2m)
@@ -64,4 +64,25 @@ test "a shower puts up only the flamingos under it, and they land again" {
 
   world.advance(20.0)
   expect world.flock.birds.all(bird => bird.errand is :wading)
+}
+
+test "however the viewer rains, the water settles again, and no flamingo is left on dry salt" {
+  set_time_limit(3m)
+  var world = World()
+  world.advance(each(0.0, 60.0, 205.0, 400.0, 590.0))
+  for k in 0..60 {
+    // Some of these are beyond the edges, where a drag can go.
+    world.call_shower(
+      (vec2(random(2 * k), random(2 * k + 1)) * 1.4 - 0.2) * crust.size,
+      F32(k % 6) + 0.1,
+    )
+    world.advance(0.31)
+    expect world.flock.birds.all(
+      bird => bird.errand is not :wading or world.pan_at(bird.at).is_wet()
+    )
+  }
+
+  expect not world.flat.is_settled()
+  world.advance(340.0)
+  expect world.flat.is_settled()
 }
