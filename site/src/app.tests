@@ -84,6 +84,8 @@ test "the wheel zooms in on the pool under it, and 0 shows the whole flat again"
   // A flamingo may stand at any one point of the pool.
   expect visit.row(shore, 60).count(is_blue) > 40
 
+  // The keys have to work while a button has the focus, as it does after a click.
+  visit.tab.focus("Hurry")
   visit.tab.press("0")
   visit.wait_until(27)
   expect is_white(visit.color_at(shore))

@@ -47,7 +47,10 @@ pub fn Flat.tick(edit self) {
   claim every id in 0..polygon_count { keeps_its_moment((old @pans)[id], @pans[id], @now) }
 
   // Time alone raises no water above the water table.
-  claim every id in 0..polygon_count { @pans[id].surface <= max((old @pans)[id].surface, water_table(@now)) }
+  claim every id in 0..polygon_count {
+    @pans[id].surface <= max((old @pans)[id].surface, water_table(@now))
+  }
+
   // The highest water sinks at every tick until it's level with the rest.
   claim @crest == max(old @crest - soak_per_tick, water_table(@now))
   claim if old @is_settled() { @is_settled() }

@@ -80,9 +80,12 @@ pub fn turn_wheel(event: PointerEvent) { stage.look(gestures.wheel(event, always
 
 pub fn press_key(event: KeyEvent) {
   (width, height) = (stage.camera.width, stage.camera.height)
+
+  // The bar's buttons have no use for the view's keys, so those count wherever the focus is.
+  on_picture = KeyEvent { ..event, target_is_self: true }
   match @listener.press(event, commands) {
     some(:pace(pace)) => stage.toggle(pace)
     some(:shower) => stage.call_shower(width / 2.0, height / 2.0)
-    none => if gestures.key(event, width, height) is some(motion) { stage.look(motion) }
+    none => if gestures.key(on_picture, width, height) is some(motion) { stage.look(motion) }
   }
 }
