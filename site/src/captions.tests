@@ -1,7 +1,17 @@
+import shading { Vec2, vec2 }
 import test_tabs { css }
-import ./visit { Visit }
+import ./visit { Visit, is_apricot }
 
 with test_tabs
+
+const hint_words = "A shower on dry salt now will dry under the sunset."
+const middle: Vec2 = vec2(40, 24)
+
+// What the tile at this place says when the mouse rests on it. Water says nothing.
+fn tile_caption(visit: Visit, at: Vec2) -> Text? {
+  visit.point_at(at)
+  visit.tab.texts(css(".kept")).first()
+}
 
 test "the greeting stays until the first shower" {
   set_time_limit(3m)
@@ -12,12 +22,9 @@ test "the greeting stays until the first shower" {
   expect tab.count(css(".notice")) == 0
 }
 
-test "dusk brings a hint, and a tile under the pointer tells when it dried, though water doesn't" {
+test "a tile under the pointer tells when it dried, though water doesn't" {
   set_time_limit(3m)
   var visit = Visit()
-  visit.wait_until(293, draws: false)
-  expect visit.tab.texts(css(".notice")) == ["A shower called now will dry under the sunset."]
-
   visit.wait_until(314, draws: false)
   id = visit.twin.flat.pans.find_where(pan => pan.dried_at is some(6079..=6081))
     else panic("some dry at 18:00")
@@ -27,4 +34,64 @@ test "dusk brings a hint, and a tile under the pointer tells when it dried, thou
   visit.tab.pointer_down()
   visit.wait_until(316, draws: false)
   expect visit.tab.count(css(".notice")) == 0
+}
+
+test "the hint comes only at the first year's dusks that find most of the salt dry" {
+  set_time_limit(3m)
+  var visit = Visit()
+  for (second, is_shown) in [
+    (161, false),   // 17:03, the mirror
+    (293, false),   // 17:05, nearly all water
+    (401, false),   // 16:44
+    (403, true),    // 17:05, about two thirds dry
+    (410, false),   // 17:40
+    (526, true),    // 17:05, the mosaic
+    (1003, false),  // 17:05 in year 2
+    (1126, false),
+  ] {
+    visit.wait_until(second, draws: false)
+    notices: List<Text> = if is_shown { [hint_words] } else { [] }
+    expect (second, visit.tab.texts(css(".notice"))) == (second, notices)
+  }
+}
+
+test "following the hint on dry salt leaves a tile of sunset" {
+  set_time_limit(3m)
+  var visit = Visit()
+  visit.wait_until(526, draws: false)
+  visit.tab.press("r")
+  visit.wait_until(566)
+  expect is_apricot(visit.color_of_polygon(middle))
+
+  caption = tile_caption(visit, middle) else panic("the middle is still wet")
+  expect "Dried at 17:45, year 1" <= caption <= "Dried at 18:15, year 1"
+  expect caption.ends_with(", year 1")
+}
+
+test "the hint stays while showers cover the flat" {
+  set_time_limit(3m)
+  var visit = Visit()
+  visit.wait_until(525, draws: false)
+  for y in 2..48 by 4 {
+    visit.point_at(vec2(1, F32(y)))
+    visit.tab.pointer_down()
+    visit.point_at(vec2(79, F32(y)))
+    visit.tab.pointer_up()
+  }
+
+  visit.wait_until(529, draws: false)
+  places = visit.places(_ => true)
+  above_bar = places.filter(at => at.y < 37)
+  expect above_bar.size > places.size / 2
+  expect above_bar.all(at => tile_caption(visit, at) is none)
+  expect visit.tab.texts(css(".notice")) == [hint_words]
+}
+
+test "a shower on a pool during the hint leaves it to dry with the season" {
+  set_time_limit(3m)
+  var visit = Visit()
+  visit.wait_until(403, draws: false)
+  visit.tab.press("r")
+  visit.wait_until(502, draws: false)
+  expect tile_caption(visit, middle) == "Dried at 08:27, year 1"
 }
