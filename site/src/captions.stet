@@ -1,7 +1,7 @@
 // The few words that lie over the picture: a greeting, a hint, and the moment that a tile holds.
 import ./calendar { Tick, ticks_per_second }
 import ./hand
-import ./pace { dusk_hour }
+import ./hint
 import ./pan { Pan }
 import ./stage
 
@@ -19,7 +19,7 @@ pub view Captions() {
       <p>"Press or drag to call a shower. Scroll or pinch to look closer."</p>
     </header>
   }
-  if is_time_for_hint(@now) {
+  if hint.is_shown(stage.world.flat) {
     <p class="notice">"A shower called now will dry under the sunset."</p>
   }
   if @kept is some(tick) {
@@ -29,10 +29,4 @@ pub view Captions() {
 
 fn moment_kept(pan: Pan) -> Tick? {
   if pan.is_wet() { none } else { pan.dried_at }
-}
-
-// The hint comes as each dusk of the first dry season begins.
-fn is_time_for_hint(now: Tick) -> Bool {
-  calendar.drying_start < now < calendar.ticks_per_year
-    and dusk_hour <= calendar.hour(F64(now)) < dusk_hour + 0.6
 }

@@ -1,0 +1,30 @@
+import shading { vec2 }
+import ./world { World }
+
+// Taps sixty spots all over the picture, and gives the share of them that dry before night falls.
+fn share_drying_by_night(take world: World) -> F64 {
+  called_at = world.flat.now
+  spots = List.filled_by(60, k => vec2(F32(k % 10), F32(k / 10)) * 8 + 4)
+  for spot in spots { world.call_shower(spot, 3.4) }
+  while calendar.hour(world.time()) < 19.5 { world.advance(0.25) }
+
+  dried = spots.count(spot => {
+    pan = world.pan_at(spot)
+    not pan.is_wet() and pan.dried_at is some(tick) and tick > called_at
+  })
+
+  F64(dried) / F64(spots.size)
+}
+
+test "whenever the hint shows, following it works for most of the picture" {
+  set_time_limit(3m)
+  var world = World(), tries = 0
+  for _ in 0..300 {
+    world.advance(2.0)
+    if not is_shown(world.flat) { continue }
+    expect share_drying_by_night(world) > 0.5
+    tries += 1
+  }
+
+  expect tries > 0
+}
