@@ -12,6 +12,10 @@ The Uyuni salt flat from above, drawn in the browser by WebGPU. Rain fills the l
 | Move about | Two fingers, a drag with Shift or the right button, or the arrows |
 | Learn when a tile dried | Rest the mouse on it |
 
+A hint says "A shower on dry salt now will dry under the sunset." It shows only in the first year, once the drying has begun, from 17:00 until 17:36, and only when the season's water has left more than half of the polygons dry. Water from called showers doesn't count. That makes two dusks, 402 and 525 seconds in.
+
+A shower on the season's water doesn't make that spot dry any sooner. And even on dry salt, a deep polygon that gathers its neighbors' runoff, or a held shower, can dry after the sunset.
+
 ## Its rules
 
 The water is kept in whole numbers, in site/src/flat.stet, and no other module can change it. These rules are **proved** of it:
@@ -22,10 +26,16 @@ The water is kept in whole numbers, in site/src/flat.stet, and no other module c
 - **Runoff neither makes nor loses water,** and no spill lifts water above the polygon that it came from.
 - **The ground changes height only while all of it is under water,** so no mosaic is broken up.
 
+Two more are **proved** of the rule for the hint, in site/src/hint.stet:
+
+- **The hint never shows while the season's water covers half of the polygons or more.**
+- **No shower makes the hint come or go.** It depends only on the time and the heights of the ground.
+
 These are **only tested**:
 
 - The water table rises and falls with the seasons, and an overfull polygon does spill toward the hollow.
 - A shower lands where it's called, and the ridges move at the same moment as the heights, once a year.
+- The hint does show at those two dusks, and the page follows its rule. Taps all over the picture while it shows mostly dry by 19:30.
 - Flamingos come and go each year, and never stand on dry salt.
 - The picture follows the rules. Tests read its pixels, and find white salt, pools in the low ground, one sky with no seam across the flood, clouds, a rainbow, sunset, stars, rain, ripples, and flamingos with their reflections. They also find that tiles have their own hour's color, and that their middles are exactly the same at noon and at midnight. The ridges, and the shadows of ridges and birds, belong to the present.
 
@@ -34,6 +44,7 @@ The crystals, the meteors, the Milky Way and the birds' poses have only been loo
 ## Choices
 
 - The season's rain sinks through the crust and raises one water table, so it wets the lowest polygons first. A called shower falls faster than the salt can drink, and stands where it lands.
+- The hint counts every polygon of the flat, in sight or not, so the window's shape and the zoom don't change it.
 - The clock lingers at twilight, so that dusk and dawn get their share of the mosaic.
 - The ground is seen from straight above, but the flamingos lean up the picture, so that their legs and reflections show.
 - Every visit begins with the same first year, and nothing is saved.
@@ -44,7 +55,7 @@ It's all in site/src. Start with world.stet, which moves everything, and picture
 
 | Part | Files |
 |-|-|
-| The rules | calendar, lattice, pan, flat |
+| The rules | calendar, lattice, pan, flat, hint |
 | The land, the rain and the birds | crust, relief, weather, flock, flamingo |
 | The sky, which is a function of a place and a moment | sky, daylight, clouds, stars, grain |
 | The rest of the picture | pane, salt, crystals, ripples, plumage, stroke |

@@ -20,7 +20,7 @@ pub view Captions() {
     </header>
   }
   if hint.is_shown(stage.world.flat) {
-    <p class="notice">"A shower called now will dry under the sunset."</p>
+    <p class="notice">"A shower on dry salt now will dry under the sunset."</p>
   }
   if @kept is some(tick) {
     <p class="notice kept">"Dried at {calendar.clock(tick)}, year {calendar.year(tick)}"</p>

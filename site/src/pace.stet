@@ -9,7 +9,7 @@ pub table Pace | speed: F64 {
   to_dusk      | 25.0
 }
 
-// A shower that's called at this hour dries under the sunset.
+// A shower that's called on dry salt at this hour dries under the sunset.
 pub const dusk_hour = 17.0
 
 // Moves the world on by this many of the viewer's seconds. A run to dusk ends when it gets there.
