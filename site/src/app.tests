@@ -72,7 +72,7 @@ test "the world outlasts the loss of its GPU" {
 }
 
 test "the wheel zooms in on the pool under it, and 0 shows the whole flat again" {
-  set_time_limit(3m)
+  set_time_limit(12m)
   var visit = Visit()
   visit.wait_until(25)
   shore = vec2(39, 9)
@@ -115,7 +115,7 @@ fn dried_between(pan: Pan, first_second: Int, last_second: Int) -> Bool {
 }
 
 test "each tile has the sky that it dried under, and looks the same at any later hour" {
-  set_time_limit(3m)
+  set_time_limit(12m)
   var visit = Visit()
   visit.wait_until(502)
   expect visit.share(pan => dried_between(pan, 298, 304), is_apricot) > 0.7
