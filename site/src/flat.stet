@@ -46,6 +46,12 @@ pub fn Flat.tick(edit self) {
   claim @now == old @now + 1
   claim every id in 0..polygon_count { keeps_its_moment((old @pans)[id], @pans[id], @now) }
 
+  // Each polygon's water sinks at the same rate, whatever stands elsewhere, until it meets the
+  // floor or the water table.
+  claim every id, pan in old @pans {
+    @pans[id].surface == max(pan.surface - soak_per_tick, max(pan.floor, water_table(@now)))
+  }
+
   // Time alone raises no water above the water table.
   claim every id in 0..polygon_count {
     @pans[id].surface <= max((old @pans)[id].surface, water_table(@now))
@@ -61,6 +67,36 @@ pub fn Flat.tick(edit self) {
   for edit pan in @pans {
     pan = pan.filled_to(max(pan.surface - soak_per_tick, level), now)
   }
+}
+
+// A puddle neither vanishes nor lingers. Left alone on ground that the water table doesn't reach,
+// it loses a millimeter a second, and its polygon then holds the very tick at which that ran out.
+pub proof fn dries_on_time(start: Flat, id: PolygonId, ticks: Size) {
+  spec puddle = start.pans[id]
+  spec lifetime = (puddle.depth() * calendar.ticks_per_second).ceil_div(100)
+
+  require puddle.is_wet()
+  require every tick: Tick {
+    if start.now < tick <= start.now + ticks { water_table(tick) <= puddle.floor }
+  }
+
+  claim if left_alone(start, ticks) is some(flat) {
+    flat.now == start.now + ticks
+      and flat.pans[id].floor == puddle.floor
+      and flat.pans[id].depth() == max(puddle.depth() - ticks * soak_per_tick, 0)
+      and flat.pans[id].is_wet() == (ticks < lifetime)
+      and (ticks < lifetime or flat.pans[id].dried_at == start.now + lifetime)
+  }
+
+  if ticks > 0 { dries_on_time(start, id, ticks - 1) }
+}
+
+// Only the lemma above calls this. To a proof, it's none if a tick doesn't return.
+fn left_alone(start: Flat, ticks: Size) -> Flat? {
+  if ticks == 0 { return copy start }
+  var flat = try left_alone(start, ticks - 1)
+  flat.tick()
+  flat
 }
 
 // A shower falls faster than the crust can drink it, so its water stands where it lands.

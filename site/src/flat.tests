@@ -40,6 +40,20 @@ test "rain on a dry polygon gives it a new moment, and leaves its neighbor's alo
   expect flat.pans[id_at(50, 8)].shows(flat.now) == 7200
 }
 
+test "a puddle lasts as long as its depth says, though higher water stands elsewhere" {
+  var flat = slope()
+  run_until(edit flat, 10_000)
+  (shallow, deep) = (id_at(10, 7), id_at(80, 7))
+  flat.rain_on(shallow, 101)
+  flat.rain_on(deep, 6000)
+  run_until(edit flat, 10_020)
+  expect (flat.pans[shallow].depth(), flat.pans[deep].depth()) == (1, 5900)
+
+  run_until(edit flat, 11_500)
+  expect flat.pans[shallow].shows(flat.now) == 10_021
+  expect flat.pans[deep].shows(flat.now) == 11_200
+}
+
 test "a downpour overflows its polygon, runs downhill, and settles" {
   var flat = slope()
   flat.rain_on(id_at(50, 30), 6000)
