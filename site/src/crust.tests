@@ -20,3 +20,20 @@ test "each year has its own ridges and hollows" {
   expect ids.all(id => first.sites[id] != second.sites[id])
   expect ids.count(id => (first.floors[id] - second.floors[id]).abs() > 1000) > polygon_count / 2
 }
+
+test "the neighbors that a polygon can spill into are those that lie around it in the picture" {
+  // Each year's sites stray, so their mean is near their place in the lattice.
+  var homes = List.filled(polygon_count, Vec2.zero())
+  for year in 1..=20 {
+    for id, site in Crust.of_year(year).sites { homes[id] += site / 20 }
+  }
+
+  for id in 0..polygon_count by 11 {
+    around = lattice.neighbors(id)
+    for other, home in homes {
+      if other != id {
+        expect around.has(other) == ((home - homes[id]).length() < 1.37)
+      }
+    }
+  }
+}

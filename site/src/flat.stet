@@ -116,8 +116,37 @@ pub fn Flat.run_off(edit self) {
   claim water(@pans) == water(old @pans)
   claim every id in 0..polygon_count { keeps_its_moment((old @pans)[id], @pans[id], @now) }
 
+  // Water only goes down: there's no height above which more of it stands than before.
+  claim every height: Height { water_above(@pans, height) <= water_above(old @pans, height) }
+
+  // A polygon that gains is left below a neighbor that's still over its ridges, and one that loses
+  // keeps all that its own ridges hold.
+  claim every id, pan in old @pans {
+    @pans[id].surface <= pan.surface or is_fed(@pans, id, polygon_count)
+  }
+
+  claim every id, pan in old @pans { @pans[id].depth() >= min(pan.depth(), ridge_height) }
+
+  // If a spill is due anywhere, the water does end lower. Otherwise none of it moves.
+  claim if has_spill_due(old @pans, polygon_count) {
+    energy(@pans) < energy(old @pans)
+  } else {
+    @pans == old @pans
+  }
+
   level = water_table(@now)
   for id in 0..polygon_count {
+    // A polygon spills only on its own turn, so one that has fed another can't fall below it later.
+    invariant every to, pan in old @pans {
+      @pans[to].surface <= pan.surface or is_fed(@pans, to, id)
+    }
+
+    invariant if has_spill_due(old @pans, id) {
+      energy(@pans) < energy(old @pans)
+    } else {
+      @pans == old @pans
+    }
+
     if @pans[id].surface > level and @pans[id].depth() > ridge_height {
       @spill(id, @lowest_around(id))
     }
@@ -125,6 +154,9 @@ pub fn Flat.run_off(edit self) {
 }
 
 fn Flat.lowest_around(self, id: PolygonId) -> PolygonId {
+  claim result == id or lattice.neighbors(id).has(result)
+  claim every other in lattice.neighbors(id) { @pans[result].surface <= @pans[other].surface }
+
   var lowest = id
   for other in lattice.neighbors(id) {
     if @pans[other].surface < @pans[lowest].surface { lowest = other }
@@ -144,6 +176,12 @@ fn Flat.spill(edit self, from: PolygonId, to: PolygonId) {
   }
 
   claim @pans[from].surface <= old @pans[from].surface
+  claim every height: Height { water_above(@pans, height) <= water_above(old @pans, height) }
+  claim if is_spill_due(old @pans[from], old @pans[to]) {
+    energy(@pans) < energy(old @pans)
+  } else {
+    @pans == old @pans
+  }
 
   (high, low) = (@pans[from], @pans[to])
   amount = min(high.depth() - ridge_height, high.surface - low.surface) / 3
@@ -152,9 +190,41 @@ fn Flat.spill(edit self, from: PolygonId, to: PolygonId) {
   if amount < 8 * soak_per_tick { return }
   @pans[from] = high.filled_to(high.surface - amount, @now)
   @pans[to] = low.filled_to(low.surface + amount, @now)
+  prove @pans[from].surface == high.surface - amount and @pans[to].surface == low.surface + amount
+  prove energy(old @pans) - energy(@pans) == 2 * amount * (high.surface - low.surface - amount)
 }
 
 spec fn water(pans: [Pan]) -> Int { pans.sum(pan => pan.surface - pan.floor) }
+
+spec fn water_above(pans: [Pan], height: Int) -> Int {
+  pans.sum(pan => max(pan.surface - max(pan.floor, height), 0))
+}
+
+// The water's potential energy, doubled.
+spec fn energy(pans: [Pan]) -> Int {
+  pans.sum(pan => pan.surface * pan.surface - pan.floor * pan.floor)
+}
+
+// Whether any of the first `count` polygons is beside this one, above it and over its own ridges.
+spec fn is_fed(pans: [Pan], id: PolygonId, count: Int) -> Bool {
+  any from in 0..count {
+    lattice.neighbors(from).has(id)
+      and pans[from].depth() > ridge_height
+      and pans[from].surface > pans[id].surface
+  }
+}
+
+// One polygon's water stands 1.2 mm or more above both its own ridges and the other's surface.
+spec fn is_spill_due(from: Pan, to: Pan) -> Bool {
+  from.surface >= max(from.floor + ridge_height, to.surface) + 120
+}
+
+// Whether that's so between any of the first `count` polygons and a neighbor.
+spec fn has_spill_due(pans: [Pan], count: Int) -> Bool {
+  any from in 0..count {
+    any to in lattice.neighbors(from) { is_spill_due(pans[from], pans[to]) }
+  }
+}
 
 // A polygon that has water, or has only just lost it, shows the present. Any other shows what it
 // showed before. The ground itself doesn't move.

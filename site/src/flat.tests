@@ -70,3 +70,25 @@ test "a downpour overflows its polygon, runs downhill, and settles" {
   run_until(edit flat, 1400)
   expect flat.is_settled()
 }
+
+test "each overfull polygon spills into its lowest neighbor alone, whichever way that lies" {
+  // These lie far apart on a plateau, in odd and even rows and in two corners.
+  var spills: List<(PolygonId, PolygonId)> = [
+    (id_at(0, 0), id_at(1, 0)), (id_at(83, 59), id_at(82, 59)),
+  ]
+  for k in 0..12 {
+    from = id_at(5 + k * 6, 20 + k / 6)
+    spills.push((from, lattice.neighbors(from)[k % 6]))
+  }
+
+  var floors: List<Floor> = List.filled(polygon_count, 5000)
+  for (_, to) in spills { floors[to] = 4999 }
+  var flat = Flat.new(floors), depths = List.filled(polygon_count, 0)
+  for (from, to) in spills {
+    flat.rain_on(from, 1000)
+    (depths[from], depths[to]) = (900, 100)
+  }
+
+  flat.run_off()
+  expect flat.pans.map(pan => pan.depth()) == depths
+}
