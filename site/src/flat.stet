@@ -228,7 +228,7 @@ spec fn has_spill_due(pans: [Pan], count: Int) -> Bool {
 
 // A polygon that has water, or has only just lost it, shows the present. Any other shows what it
 // showed before. The ground itself doesn't move.
-spec fn keeps_its_moment(before: Pan, after: Pan, now: Tick) -> Bool {
+pub spec fn keeps_its_moment(before: Pan, after: Pan, now: Tick) -> Bool {
   was_covered = before.surface > before.floor or after.surface > after.floor
   after.floor == before.floor
     and after.shows(now) == (if was_covered { some(now) } else { before.dried_at })

@@ -3,7 +3,7 @@ import random
 import shading { Vec2, noise, smoothstep, vec2 }
 import ./calendar { Tick, ticks_per_second }
 import ./crust
-import ./flat { Flat }
+import ./flat { Flat, keeps_its_moment }
 import ./lattice { polygon_count }
 
 // How much one drop of a shower deepens its polygon.
@@ -22,6 +22,10 @@ pub fn Weather.new() -> Weather {
   Weather { drops_due: List.filled(polygon_count, 0), drops: [], dice: random.new(1) }
 }
 
+pub spec fn Weather.has_shower(self) -> Bool {
+  any due in @drops_due { due > 0 }
+}
+
 // A shower is heaviest in the middle, so its pool dries from the rim inward, in rings of its own.
 // The polygon that's pointed at gets the most, however small the radius.
 pub fn Weather.call_shower(edit self, at: Vec2, radius: F32, sites: [Vec2]) {
@@ -33,6 +37,14 @@ pub fn Weather.call_shower(edit self, at: Vec2, radius: F32, sites: [Vec2]) {
 }
 
 pub fn Weather.tick(edit self, edit flat: Flat, sites: [Vec2]) {
+  claim flat.now == old flat.now
+  claim every id, pan in old flat.pans { keeps_its_moment(pan, flat.pans[id], flat.now) }
+
+  // Rain takes no water away, and adds it only where a shower was called.
+  claim every id, pan in old flat.pans { flat.pans[id].surface >= pan.surface }
+  claim every id, pan in old flat.pans { (old @drops_due)[id] > 0 or flat.pans[id] == pan }
+  claim if not old @has_shower() { not @has_shower() and identical(flat, old flat) }
+
   now = flat.now
   @drops.retain(drop => now - drop.fell_at < drop_ticks)
   if calendar.season(now) == :rains { @squall(now) }

@@ -1,9 +1,10 @@
 // Everything that happens on the flat. It's all kept on the CPU, and picture.stet draws it.
 import shading { Vec2 }
-import ./calendar { ticks_per_second }
+import ./calendar { Tick, ticks_per_second, water_table }
 import ./crust { Crust }
-import ./flat { Flat }
+import ./flat { Flat, keeps_its_moment }
 import ./flock { Flock, Pools }
+import ./lattice { polygon_count }
 import ./pan { Pan }
 import ./weather { Weather }
 
@@ -15,8 +16,13 @@ pub type World {
   pub readonly flock: Flock,
   spare: F64 = 0.0,
 }
+  // The water lies on the ground whose ridges are drawn.
+  claim @crust.floors.size == polygon_count
+  claim every id, pan in @flat.pans { pan.floor == @crust.floors[id] }
 
 pub fn World.new() -> World {
+  claim every pan in result.flat.pans { pan.shows(result.flat.now) is none }
+
   crust = Crust.of_year(1)
   World { crust, flat: Flat.new(crust.floors), weather: Weather(), flock: Flock() }
 }
@@ -27,6 +33,9 @@ pub fn World.time(self) -> F64 { F64(@flat.now) + @spare }
 pub fn World.pan_at(self, at: Vec2) -> Pan { @flat.pans[crust.polygon_at(@crust.sites, at)] }
 
 pub fn World.call_shower(edit self, at: Vec2, radius: F32) {
+  // Its drops fall only as time passes.
+  claim identical(@flat, old @flat) and identical(@crust, old @crust)
+
   @weather.call_shower(at, radius, @crust.sites)
   @flock.startle(at, radius, Pools(@crust, @flat))
 }
@@ -34,8 +43,13 @@ pub fn World.call_shower(edit self, at: Vec2, radius: F32) {
 // The water moves in whole ticks. The birds move at every frame, but by no more than a tick at
 // once.
 pub fn World.advance(edit self, seconds: F64) {
+  claim @flat.now >= old @flat.now
+  claim keeps_its_tiles(old self, self)
+
   var ticks_left = seconds * F64(ticks_per_second)
   while ticks_left > 0.0 {
+    invariant @flat.now >= old @flat.now and keeps_its_tiles(old self, self)
+
     part = min(ticks_left, 1.0)
     ticks_left -= part
     @spare += part
@@ -48,7 +62,34 @@ pub fn World.advance(edit self, seconds: F64) {
   }
 }
 
+// A polygon that's dry, and didn't dry in between, is just as it was, and so are all of the ridges.
+spec fn keeps_its_tiles(before: World, after: World) -> Bool {
+  every id, pan in after.flat.pans {
+    pan.is_wet()
+      or (pan.dried_at is some(tick) and before.flat.now < tick <= after.flat.now)
+      or (not before.flat.pans[id].is_wet()
+        and pan.dried_at == before.flat.pans[id].dried_at
+        and identical(after.crust, before.crust))
+  }
+}
+
 fn World.tick(edit self) {
+  claim @flat.now == old @flat.now + 1
+  claim every id, pan in @flat.pans {
+    pan.is_wet() or keeps_its_moment((old @flat.pans)[id], pan, @flat.now)
+  }
+
+  // The ridges take the next year's shape at one tick of each year, and never move at any other.
+  claim if @flat.is_time_to_shift() {
+    identical(@crust, Crust.of_year(calendar.year(@flat.now) + 1))
+  } else {
+    identical(@crust, old @crust)
+  }
+
+  // No tile is ever reshaped, since they move only while every polygon is under water.
+  claim identical(@crust, old @crust)
+    or every id, pan in old @flat.pans { pan.is_wet() and @flat.pans[id].is_wet() }
+
   @flat.tick()
   @weather.tick(edit @flat, @crust.sites)
   if not @flat.is_settled() { @flat.run_off() }
