@@ -50,6 +50,15 @@ pub fn water_table(tick: Tick) -> Level {
   }
 }
 
+// In every year, it rises at each tick of the rains and falls at each tick of the drying. It never
+// moves by more than a twentieth of a millimeter at once, even as one season turns into the next.
+pub proof fn follows_the_seasons(tick: Tick, next: Tick) {
+  require next == tick + 1
+  claim (water_table(next) > water_table(tick)) == (season(tick) == :rains)
+  claim (water_table(next) < water_table(tick)) == (season(tick) == :drying)
+  claim (water_table(next) - water_table(tick)).abs() <= 5
+}
+
 // At this second of the year, the clock has counted this many minutes from the year's first
 // midnight.
 data Mark { second: Int, minutes: Int }

@@ -22,6 +22,7 @@ pub type World {
 
 pub fn World.new() -> World {
   claim every pan in result.flat.pans { pan.shows(result.flat.now) is none }
+  claim result.is_untouched()
 
   crust = Crust.of_year(1)
   World { crust, flat: Flat.new(crust.floors), weather: Weather(), flock: Flock() }
@@ -46,9 +47,13 @@ pub fn World.advance(edit self, seconds: F64) {
   claim @flat.now >= old @flat.now
   claim keeps_its_tiles(old self, self)
 
+  // Until a shower is called, no pace and no length of frame can change what a tile holds.
+  claim if old @is_untouched() { @is_untouched() }
+
   var ticks_left = seconds * F64(ticks_per_second)
   while ticks_left > 0.0 {
     invariant @flat.now >= old @flat.now and keeps_its_tiles(old self, self)
+    invariant if old @is_untouched() { @is_untouched() }
 
     part = min(ticks_left, 1.0)
     ticks_left -= part
@@ -73,8 +78,19 @@ spec fn keeps_its_tiles(before: World, after: World) -> Bool {
   }
 }
 
+// There's only the season's water, and each tile holds the very tick at which the water table fell
+// to its floor.
+spec fn World.is_untouched(self) -> Bool {
+  not @weather.has_shower() and @flat.is_settled() and every pan in @flat.pans {
+    if not pan.is_wet() and pan.dried_at is some(tick) {
+      tick > 0 and water_table(tick) <= pan.floor < water_table(tick - 1)
+    }
+  }
+}
+
 fn World.tick(edit self) {
   claim @flat.now == old @flat.now + 1
+  claim if old @is_untouched() { @is_untouched() }
   claim every id, pan in @flat.pans {
     pan.is_wet() or keeps_its_moment((old @flat.pans)[id], pan, @flat.now)
   }

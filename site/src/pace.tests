@@ -1,0 +1,64 @@
+import shading { vec2 }
+
+// Watches until this second, with frames whose lengths go round this list. The last is cut short.
+fn watch(edit world: World, second: Int, chosen: Pace, frames: [F64]) {
+  var pace = chosen, count = 0
+  while world.flat.now < second * 20 {
+    seconds_left = F64(second) + 0.025 - world.time() / 20.0
+    pace.run(edit world, min(frames[count % frames.size], seconds_left / pace.speed))
+    (pace, count) = (chosen, count + 1)
+  }
+}
+
+// The first year, with one shower held on a shore and another on the finished mosaic.
+fn showered_year(pace: Pace, frames: [F64]) -> World {
+  var world = World()
+  for (start, spot) in [(390, vec2(40, 12)), (520, vec2(20, 30))] {
+    for second in start..start + 4 {
+      watch(edit world, second, pace, frames)
+      world.call_shower(spot, 3)
+    }
+  }
+
+  watch(edit world, 600, pace, frames)
+  world
+}
+
+test "every pace and every length of frame gives the same mosaic, showers and all" {
+  set_time_limit(5m)
+  wanted = showered_year(:natural, [0.05])
+  expect wanted.flat.pans.count(pan => pan.dried_at is some(10_400..=12_000)) > 20
+
+  uneven: List<F64> = [0.0, 0.001, 0.25, 1.0 / 144.0, 0.049, 0.051, 0.1]
+  for pace in [Pace.natural, :hurried, :to_dusk] {
+    for frames in [uneven, [1.0 / 60.0]] {
+      world = showered_year(pace, frames)
+      expect world.flat == wanted.flat and world.crust == wanted.crust
+    }
+  }
+}
+
+test "frames of any length add up, and no time is lost between them" (frames_in_ms: List<u8>) {
+  set_time_limit(2m)
+  start = World()
+  for (chosen, ticks_a_second) in [(Pace.paused, 0.0), (:natural, 20.0), (:hurried, 200.0)] {
+    var world = copy start, pace = copy chosen
+    for ms in frames_in_ms { pace.run(edit world, F64(ms) / 1000.0) }
+    ticks = F64(frames_in_ms.sum(ms => Int(ms))) / 1000.0 * ticks_a_second
+    expect (world.time() - ticks).abs() < 1e-6
+    expect 0.0 <= world.time() - F64(world.flat.now) <= 1.0
+    expect pace == chosen
+  }
+}
+
+test "a run to dusk stops on its very tick, whatever the frame, and goes on into the next year" {
+  set_time_limit(3m)
+  frame = each(1.0 / 144.0, 1.0 / 60.0, 0.23)
+  var world = World()
+  world.advance(0.037)
+  for second in [160, 292, 402, 525, 760] {
+    var pace = Pace.to_dusk
+    while pace == :to_dusk { pace.run(edit world, frame) }
+    expect (pace, world.flat.now) == (:natural, second * 20)
+  }
+}
