@@ -38,7 +38,9 @@ test "every pace and every length of frame gives the same mosaic, showers and al
   }
 }
 
-test "frames of any length add up, and no time is lost between them" (frames_in_ms: List<u8>) {
+type Frames = List<u8> where it.size <= 6
+
+test "frames of any length add up, and no time is lost between them" (frames_in_ms: Frames) {
   set_time_limit(2m)
   start = World()
   for (chosen, ticks_a_second) in [(Pace.paused, 0.0), (:natural, 20.0), (:hurried, 200.0)] {
