@@ -1,5 +1,5 @@
 test "the quick search finds the same polygon and ridge as a look at every site" {
-  sites = Crust.of_year(each(1, 2)).sites
+  sites = Crust.of_year(each(1, 2, 1_000_000)).sites
   for k in 0..500 {
     at = vec2(random(2 * k), random(2 * k + 1)) * size
     id = polygon_at(sites, at)

@@ -5,6 +5,11 @@ fn slope() -> Flat {
   Flat.new(List.filled_by(polygon_count, id => Floor(id % columns * 120)))
 }
 
+// White salt as a year begins, so that a test needn't wait for a late one.
+pub fn white_in_year(year: Int, floors: [Floor]) -> Flat {
+  Flat { ..Flat.new(floors), now: (year - 1) * calendar.ticks_per_year }
+}
+
 fn run_until(edit flat: Flat, tick: Tick) {
   while flat.now < tick { flat.tick() }
 }

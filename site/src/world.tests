@@ -86,3 +86,35 @@ test "however the viewer rains, the water settles again, and no flamingo is left
   world.advance(340.0)
   expect world.flat.is_settled()
 }
+
+fn World.in_year(year: Int) -> World {
+  crust = Crust.of_year(year)
+  World { crust, flat: flat.white_in_year(year, crust.floors), weather: Weather(), flock: Flock() }
+}
+
+// A page that's left open reaches these after a day, a month and nineteen years.
+test "a late year has its flood, its flamingos, new ridges and a mosaic of every hour" {
+  set_time_limit(3m)
+  year = each(145, 4321, 1_000_000)
+  var world = World.in_year(year)
+  first_sites = copy world.crust.sites
+  for second in 1..=599 {
+    world.advance(1.0)
+    waders = world.flock.birds.filter(bird => bird.errand is :wading)
+    expect waders.all(bird => world.pan_at(bird.at).is_wet())
+    if second == 150 {
+      expect waders.size == 44 and world.flat.pans.all(pan => pan.is_wet())
+    }
+  }
+
+  expect world.flock.birds.is_empty() and world.weather.drops.is_empty()
+  var tiles_by_hour = [0; 24]
+  for id, pan in world.flat.pans {
+    tick = pan.dried_at else panic("a polygon has no moment")
+    expect not pan.is_wet() and calendar.year(tick) == year
+    expect world.crust.sites[id] != first_sites[id]
+    tiles_by_hour[calendar.hour(F64(tick)).to_int_clamped(0, 23)] += 1
+  }
+
+  expect tiles_by_hour.all(tiles => tiles > 30)
+}
