@@ -1,8 +1,7 @@
 // The few words that lie over the picture: a greeting, a hint, and the moment that a tile holds.
-import ./calendar { Tick, ticks_per_second }
+import ./calendar { ticks_per_second }
 import ./hand
 import ./hint
-import ./pan { Pan }
 import ./stage
 
 const greeting_ticks = 20 * ticks_per_second
@@ -10,7 +9,7 @@ const greeting_ticks = 20 * ticks_per_second
 pub view Captions() {
   live now = stage.world.flat.now
   live kept = hand.hovering.map(
-    at => moment_kept(stage.world.pan_at(stage.camera.place_under(at.x, at.y)))
+    at => stage.world.pan_at(stage.camera.place_under(at.x, at.y)).moment_kept()
   ) else none
 
   if @now < greeting_ticks and not stage.has_called_shower {
@@ -25,8 +24,4 @@ pub view Captions() {
   if @kept is some(tick) {
     <p class="notice kept">"Dried at {calendar.clock(tick)}, year {calendar.year(tick)}"</p>
   }
-}
-
-fn moment_kept(pan: Pan) -> Tick? {
-  if pan.is_wet() { none } else { pan.dried_at }
 }

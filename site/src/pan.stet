@@ -20,6 +20,17 @@ pub fn Pan.shows(self, now: Tick) -> Tick? {
   if @is_wet() { now } else { @dried_at }
 }
 
+// The moment that a tile holds. Water holds none, and nor does white salt.
+pub fn Pan.moment_kept(self) -> Tick? {
+  claim if @is_wet() {
+    result is none
+  } else {
+    every now: Tick { result == @shows(now) }
+  }
+
+  if @is_wet() { none } else { @dried_at }
+}
+
 // The same pan with its water moved to this height. It notes the moment if that dries or wets it.
 pub fn Pan.filled_to(self, height: Int, now: Tick) -> Pan {
   surface = height.clamp(@floor, highest_surface)

@@ -2,7 +2,7 @@
 // mosaic, or bare salt.
 import graphics { Texture }
 import shading { Rgb, Rgba, Vec2, clamp, rgb, saturate, smoothstep }
-import ./calendar { seconds_since }
+import ./calendar { Tick, seconds_since }
 import ./crystals
 import ./pan { Pan }
 import ./salt { Spot }
@@ -16,6 +16,17 @@ const spreading_seconds = 0.7
 pub data Pane { kept: Sky, is_bare: Bool, depth: F32, spread: F32, gleam: F32 }
 
 pub fn Pane.new(pan: Pan, time: F64) -> Pane {
+  // Whatever the time, the GPU is told that a dry polygon has no water, and is given the sky of the
+  // moment that the flat's rules say it shows.
+  claim pan.is_wet() or result.spread == 0
+  claim pan.is_wet() or every now: Tick {
+    if pan.shows(now) is some(tick) {
+      not result.is_bare and identical(result.kept, Sky.at(F64(tick)))
+    } else {
+      result.is_bare
+    }
+  }
+
   wet_seconds = if pan.is_wet() { seconds_since(pan.wetted_at, time) } else { 0 }
   dry_seconds = if pan.dried_at is some(tick) { seconds_since(tick, time) } else { 0 }
   Pane {
