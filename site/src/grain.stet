@@ -7,6 +7,14 @@ import shading { Rgba, Vec2, direction, floor, mix, modulo, random, rgba, vec2 }
 
 const pixels = 512
 
+// The sky reads its noise through this, so that a test can work out on the CPU, where there are no
+// textures, what each pixel should reflect.
+pub trait Grain { noise_at(self, uv: Vec2) -> Rgba }
+
+Texture is Grain {
+  fn noise_at(self, uv: Vec2) -> Rgba { @sample(uv) }
+}
+
 pub fn texture() -> Texture {
   grain = graphics.create_writable_texture(pixels, pixels, sampler: Sampler { mipmaps: false })
   grain.fill((x, y) => octaves(vec2(F32(x), F32(y)) / F32(pixels)))

@@ -1,9 +1,9 @@
 // What the GPU is told about each polygon, and how it's drawn: as a pane of sky, a tile of the
 // mosaic, or bare salt.
-import graphics { Texture }
 import shading { Rgb, Rgba, Vec2, clamp, rgb, saturate, smoothstep }
 import ./calendar { Tick, seconds_since }
 import ./crystals
+import ./grain { Grain }
 import ./pan { Pan }
 import ./salt { Spot }
 import ./sky { Sky }
@@ -42,7 +42,7 @@ pub fn Pane.new(pan: Pan, time: F64) -> Pane {
 // reflections.
 pub data Surface { slope: Vec2, birds: Rgba }
 
-pub fn Pane.color_at(self, spot: Spot, surface: Surface, sky: Sky, grain: Texture) -> Rgb {
+pub fn Pane.color_at(self, spot: Spot, surface: Surface, sky: Sky, grain: any Grain) -> Rgb {
   var floor = @floor_color(spot, surface.slope, sky, grain)
   if @has_water_at(spot) {
     floor = floor * (1 - surface.birds.a * 0.5) + surface.birds.rgb() * 0.3
@@ -59,7 +59,7 @@ fn Pane.has_water_at(self, spot: Spot) -> Bool {
 }
 
 // Water and tiles ask the sky the same question, and differ in the moment that they ask about.
-fn Pane.floor_color(self, spot: Spot, slope: Vec2, sky: Sky, grain: Texture) -> Rgb {
+fn Pane.floor_color(self, spot: Spot, slope: Vec2, sky: Sky, grain: any Grain) -> Rgb {
   is_water = @has_water_at(spot)
   if @is_bare and not is_water { return spot.bare(sky, grain) }
 

@@ -1,8 +1,8 @@
 // How the salt looks: its white floors and its ridges.
-import graphics { Texture }
 import shading { Rgb, Vec2, random, rgb, saturate, smoothstep, vec2, white }
 import ./clouds
 import ./crust { Ridge }
+import ./grain { Grain }
 import ./lattice { PolygonId }
 import ./sky { Sky }
 
@@ -10,16 +10,16 @@ import ./sky { Sky }
 // 0.0.
 pub data Spot { at: Vec2, id: PolygonId, ridge: Ridge, grit: F32, blur: F32 }
 
-pub fn Spot.new(at: Vec2, blur: F32, sites: [Vec2], grain: Texture) -> Spot {
+pub fn Spot.new(at: Vec2, blur: F32, sites: [Vec2], grain: any Grain) -> Spot {
   // A little wobble keeps the ridges from looking ruled.
-  wobbled = at + (grain.sample(at * 0.17).rg() - 0.5) * 0.2
+  wobbled = at + (grain.noise_at(at * 0.17).rg() - 0.5) * 0.2
   id = crust.polygon_at(sites, wobbled)
   ridge = crust.nearest_ridge(sites, id, wobbled)
-  grit = grain.sample(at.rotate(vec2(1.1, 0.6))).b - 0.5
+  grit = grain.noise_at(at.rotate(vec2(1.1, 0.6))).b - 0.5
   Spot { at, id, ridge, grit, blur }
 }
 
-pub fn Spot.bare(self, sky: Sky, grain: Texture) -> Rgb {
+pub fn Spot.bare(self, sky: Sky, grain: any Grain) -> Rgb {
   shade = white.mix(rgb(0.86, 0.895, 0.96), clouds.shadow(@at, sky, grain))
   sky.light().ground * shade * rgb(0.9, 0.905, 0.91) * (0.97 + random(@id) * 0.05 + @grit * 0.12)
 }

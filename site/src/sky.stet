@@ -1,12 +1,12 @@
 // The one sky. Its color depends only on the place and the moment, so every pool shows a part of
 // the same picture, and a dry polygon can show its own moment again exactly.
-import graphics { Texture }
 import math { tau }
 import shading { Rgb, Vec2, cos, exp, rgb, saturate, sin, smoothstep, vec2, white }
 import ./calendar
 import ./clouds
 import ./crust
 import ./daylight { Light }
+import ./grain { Grain }
 import ./stars
 
 // The clouds come round again after this long, so that an F32 can place them however old the world
@@ -47,12 +47,12 @@ pub fn Sky.darkness(self) -> F32 { darkness_at(@hour) }
 
 fn darkness_at(hour: F32) -> F32 { smoothstep(6.5, 7.4, (hour - 12).abs()) }
 
-pub fn Sky.color_at(self, at: Vec2, blur: F32, grain: Texture) -> Rgb {
+pub fn Sky.color_at(self, at: Vec2, blur: F32, grain: any Grain) -> Rgb {
   light = @light()
   clouds.over(@behind_clouds(at, blur, light, grain), at, self, light, grain)
 }
 
-fn Sky.behind_clouds(self, at: Vec2, blur: F32, light: Light, grain: Texture) -> Rgb {
+fn Sky.behind_clouds(self, at: Vec2, blur: F32, light: Light, grain: any Grain) -> Rgb {
   distance = (@sun() - at).length()
   open = light.far
     .mix(light.middle, smoothstep(100, 35, distance))

@@ -1,15 +1,15 @@
 // The night sky: stars and the Milky Way, which wheel slowly round the south pole, and meteors.
-import graphics { Texture }
 import shading {
   Rgb, Vec2, direction, exp, floor, fract, random, rgb, saturate, sin, smoothstep, vec2,
 }
 import ./crust
+import ./grain { Grain }
 import ./sky { Sky }
 
 const pole: Vec2 = vec2(46, 52)
 
 // `blur` is a pixel's width, which no star is drawn much smaller than.
-pub fn light_at(at: Vec2, blur: F32, sky: Sky, grain: Texture) -> Rgb {
+pub fn light_at(at: Vec2, blur: F32, sky: Sky, grain: any Grain) -> Rgb {
   from_midnight = if sky.hour > 12 { sky.hour - 24 } else { sky.hour }
   on_chart = (at - pole).rotate(direction(0.45 - from_midnight * 0.03)) + vec2(0, 28)
   band = exp(-((on_chart.y + sin(on_chart.x * 0.06) * 2) / 9).powi(2))
@@ -35,8 +35,8 @@ fn field(on_chart: Vec2, spacing: F32, radius: F32, blur: F32, sky: Sky) -> Rgb 
 }
 
 // A band of glowing haze, with dark lanes of dust along its middle.
-fn milky_way(on_chart: Vec2, band: F32, grain: Texture) -> Rgb {
-  (broad, fine) = (grain.sample(on_chart / vec2(70, 45)), grain.sample(on_chart / 17))
+fn milky_way(on_chart: Vec2, band: F32, grain: any Grain) -> Rgb {
+  (broad, fine) = (grain.noise_at(on_chart / vec2(70, 45)), grain.noise_at(on_chart / 17))
   haze = band * smoothstep(0.15, 0.9, broad.r * 0.7 + fine.r * 0.3)
   lane = smoothstep(3.2, 0, (on_chart.y + (broad.g - 0.5) * 17 + (fine.g - 0.5) * 8).abs())
   core = exp(-(on_chart.x / 30).powi(2))

@@ -2,6 +2,7 @@
 import shading { Vec2, vec2 }
 import test_tabs { BrowserTab, TestColor, css, open_blank_tab, wait }
 import ./crust
+import ./lattice { PolygonId }
 import ./pan { Pan }
 import ./world { World }
 
@@ -41,17 +42,27 @@ pub fn Visit.color_at(self, at: Vec2) -> TestColor {
   @tab.color_at(css("canvas"), F64(at.x) * pixels_per_step, F64(at.y) * pixels_per_step)
 }
 
-// The middles of thirty such polygons, from all over the picture.
-pub fn Visit.places(self, is_wanted: fn(Pan) -> Bool) -> List<Vec2> {
-  var found = List<Vec2>()
+// Such polygons, if they're in sight and their middles are clear of the ridges.
+pub fn Visit.polygons(self, is_wanted: fn(Pan) -> Bool) -> List<PolygonId> {
+  var found = List<PolygonId>()
   for id, site in @twin.crust.sites {
     is_seen = 1 < site.x < crust.size.x - 1 and 1 < site.y < crust.size.y - 1
     is_wide = crust.nearest_ridge(@twin.crust.sites, id, site).distance > 0.35
-    if is_seen and is_wide and is_wanted(@twin.flat.pans[id]) { found.push(site) }
+    if is_seen and is_wide and is_wanted(@twin.flat.pans[id]) { found.push(id) }
   }
 
-  expect found.size >= 30
-  List.filled_by(30, k => found[k * found.size / 30])
+  found
+}
+
+// This many of them, evenly spaced.
+pub fn spread_over<T: Copy>(items: [T], count: Size) -> List<T> {
+  expect items.size >= count
+  List.filled_by(count, k => items[k * items.size / count])
+}
+
+// The middles of thirty such polygons, from all over the picture.
+pub fn Visit.places(self, is_wanted: fn(Pan) -> Bool) -> List<Vec2> {
+  spread_over(@polygons(is_wanted), 30).map(id => @twin.crust.sites[id])
 }
 
 // What share of such polygons have such a color.
@@ -84,6 +95,14 @@ pub fn Visit.color_of_polygon(self, at: Vec2) -> TestColor {
 
 pub fn Visit.point_at(self, at: Vec2) {
   @tab.point_at(css("canvas"), F64(at.x) * pixels_per_step, F64(at.y) * pixels_per_step)
+}
+
+// Calls a shower onto this place, on the page and in its twin.
+pub fn Visit.tap(edit self, at: Vec2) {
+  @point_at(at)
+  @tab.pointer_down()
+  @tab.pointer_up()
+  @twin.call_shower(at, crust.size.length() * 0.036)
 }
 
 // How many pixels differ sharply from the one before, in a row six polygons long.
