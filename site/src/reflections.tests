@@ -8,11 +8,14 @@ import ./grain { CpuGrain }
 import ./lattice { PolygonId }
 import ./salt { Spot }
 import ./sky { Sky }
-import ./visit { Visit, difference, pixels_per_step, spread_over }
+import ./visit { Visit, spread_over }
 import ./world { World }
 
 // Of 255. The picture is dithered by 1, and a texture keeps only about three digits.
-const tolerance = 3
+const tolerance = 2
+
+// A GPU's sines are approximate, so it may put a star this far from where the CPU does.
+const slack: F32 = 0.01
 
 // Expects water to show the present sky, and a tile the sky that it dried under, through crystals.
 pub fn expect_reflections(visit: Visit, ids: [PolygonId]) {
@@ -21,32 +24,46 @@ pub fn expect_reflections(visit: Visit, ids: [PolygonId]) {
   for spot in spread_over(spots, min(spots.size, 100)) {
     (pan, seen) = (visit.twin.flat.pans[spot.id], visit.color_at(spot.at))
     moment = pan.shows(visit.twin.flat.now) else panic("white salt reflects nothing")
-    expect difference(seen, reflection(spot, moment, pan.is_wet())) <= tolerance
-    if difference(seen, reflection(spot, moment - 20, pan.is_wet())) > tolerance { telling += 1 }
+    expect mismatch(seen, spot, moment, pan.is_wet()) <= tolerance
+    if mismatch(seen, spot, moment - 20, pan.is_wet()) > tolerance { telling += 1 }
   }
 
   // Plain blue would match almost any moment. These pixels didn't match the second before.
   expect telling >= 10
 }
 
-fn reflection(spot: Spot, moment: Tick, is_water: Bool) -> TestColor {
-  above = Sky.at(F64(moment)).color_at(spot.at, spot.blur, CpuGrain {})
-  color = (if is_water { above } else { crystals.over(above, spot) }).to_srgb()
-  TestColor { r: byte(color.r), g: byte(color.g), b: byte(color.b) }
+// How far a color is from any that this spot could have, under the sky of this moment.
+fn mismatch(seen: TestColor, spot: Spot, moment: Tick, is_water: Bool) -> Int {
+  colors = [vec2(0, 0), vec2(1, 1), vec2(1, -1), vec2(-1, 1), vec2(-1, -1)].map(nudge => {
+    above = Sky.at(F64(moment)).color_at(spot.at + nudge * slack, spot.blur, CpuGrain {})
+    (if is_water { above } else { crystals.over(above, spot) }).to_srgb()
+  })
+
+  red = outside(seen.r, colors.map(color => color.r))
+  green = outside(seen.g, colors.map(color => color.g))
+  blue = outside(seen.b, colors.map(color => color.b))
+  max(red, max(green, blue))
 }
 
-fn byte(level: F32) -> Int { (level * 255).round().to_int_clamped(0, 255) }
+// How far a byte lies outside the range of these levels.
+fn outside(seen: Int, levels: [F32]) -> Int {
+  bytes = levels.map(level => (level * 255).round().to_int_clamped(0, 255)).sorted()
+  max(bytes[0] - seen, seen - bytes[bytes.size - 1])
+}
 
 // The middles of a polygon's pixels that no ridge, bird or raindrop reaches.
 fn clear_spots(visit: Visit, id: PolygonId) -> List<Spot> {
-  (world, pixel) = (visit.twin, F32(1.0 / pixels_per_step))
-  middle = ((world.crust.sites[id] / pixel).map(floor) + 0.5) * pixel
+  (world, pixel) = (visit.twin, visit.pixel_width())
+  middle =
+    visit.corner + (((world.crust.sites[id] - visit.corner) / pixel).map(floor) + 0.5) * pixel
   spots = List.filled_by(9, k => {
     at = middle + (vec2(F32(k % 3), F32(k / 3)) - 1) * pixel
     Spot.new(at, pixel, world.crust.sites, CpuGrain {})
   })
 
-  spots.filter(spot => spot.id == id and spot.ridge.distance > 0.33 and is_undisturbed(world, spot.at))
+  spots.filter(
+    spot => spot.id == id and spot.ridge.distance > 0.33 and is_undisturbed(world, spot.at)
+  )
 }
 
 pub fn is_undisturbed(world: World, at: Vec2) -> Bool {

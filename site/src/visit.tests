@@ -7,10 +7,11 @@ import ./pan { Pan }
 import ./world { World }
 
 // The window has the flat's own shape, so it shows all of it.
-pub const pixels_per_step = 8.0
+const pixels_per_step: F32 = 8
 
-// `twin` is a world that's kept in step with the page's, and says where to look.
-pub data Visit { tab: BrowserTab, twin: World }
+// `twin` is a world that's kept in step with the page's, and says where to look. A test that moves
+// the view says where it should now be, by its `zoom` and the place at its top left `corner`.
+pub data Visit { tab: BrowserTab, twin: World, corner: Vec2 = vec2(0, 0), zoom: F32 = 1 }
 
 pub fn Visit.new() -> Visit {
   tab = open_blank_tab()
@@ -38,15 +39,24 @@ pub fn Visit.wait_until(edit self, second: Int, draws: Bool = true) {
   @twin.advance(F64(seconds))
 }
 
+pub fn Visit.pixel_width(self) -> F32 { 1 / (pixels_per_step * @zoom) }
+
+fn Visit.in_window(self, at: Vec2) -> (F64, F64) {
+  point = (at - @corner) / @pixel_width()
+  (F64(point.x), F64(point.y))
+}
+
 pub fn Visit.color_at(self, at: Vec2) -> TestColor {
-  @tab.color_at(css("canvas"), F64(at.x) * pixels_per_step, F64(at.y) * pixels_per_step)
+  (x, y) = @in_window(at)
+  @tab.color_at(css("canvas"), x, y)
 }
 
 // Such polygons, if they're in sight and their middles are clear of the ridges.
 pub fn Visit.polygons(self, is_wanted: fn(Pan) -> Bool) -> List<PolygonId> {
+  (low, high) = (@corner + 1, @corner + crust.size / @zoom - 1)
   var found = List<PolygonId>()
   for id, site in @twin.crust.sites {
-    is_seen = 1 < site.x < crust.size.x - 1 and 1 < site.y < crust.size.y - 1
+    is_seen = low.x < site.x < high.x and low.y < site.y < high.y
     is_wide = crust.nearest_ridge(@twin.crust.sites, id, site).distance > 0.35
     if is_seen and is_wide and is_wanted(@twin.flat.pans[id]) { found.push(id) }
   }
@@ -85,7 +95,7 @@ pub fn difference(a: TestColor, b: TestColor) -> Int {
 
 // The colors of a row of pixels that starts here.
 pub fn Visit.row(self, start: Vec2, count: Size) -> List<TestColor> {
-  List.filled_by(count, k => @color_at(start + vec2(F32(F64(k) / pixels_per_step), 0)))
+  List.filled_by(count, k => @color_at(start + vec2(F32(k) * @pixel_width(), 0)))
 }
 
 // The color in the middle of the polygon that this place is in.
@@ -94,7 +104,8 @@ pub fn Visit.color_of_polygon(self, at: Vec2) -> TestColor {
 }
 
 pub fn Visit.point_at(self, at: Vec2) {
-  @tab.point_at(css("canvas"), F64(at.x) * pixels_per_step, F64(at.y) * pixels_per_step)
+  (x, y) = @in_window(at)
+  @tab.point_at(css("canvas"), x, y)
 }
 
 // Calls a shower onto this place, on the page and in its twin.
@@ -102,8 +113,10 @@ pub fn Visit.tap(edit self, at: Vec2) {
   @point_at(at)
   @tab.pointer_down()
   @tab.pointer_up()
-  @twin.call_shower(at, crust.size.length() * 0.036)
+  @twin.call_shower(at, @shower_radius())
 }
+
+pub fn Visit.shower_radius(self) -> F32 { crust.size.length() * 0.036 / @zoom }
 
 // How many pixels differ sharply from the one before, in a row six polygons long.
 pub fn Visit.rough_pixels(self, start: Vec2) -> Int {

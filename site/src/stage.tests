@@ -1,0 +1,115 @@
+import shading { vec2 }
+import test_tabs { css }
+import ./calendar
+import ./crust
+import ./lattice { PolygonId }
+import ./reflections { expect_reflections }
+import ./visit { Visit, spread_over }
+
+with test_tabs
+
+type Move = pinch | two_fingers | shift_drag | arrows | narrow_window
+
+// Each move begins with a pinch that doubles the scale about (20, 12), since the whole flat has
+// nowhere to pan to. The corners are worked out by hand, at 16 pixels to a step.
+fn move_view(edit visit: Visit, move: Move) {
+  (tab, canvas) = (visit.tab, css("canvas"))
+  tab.finger_down(canvas, 120.0, 96.0)
+  tab.finger_down(canvas, 200.0, 96.0, finger: 2)
+  tab.finger_move(canvas, 80.0, 96.0)
+  tab.finger_move(canvas, 240.0, 96.0, finger: 2)
+  if move == :two_fingers {
+    tab.finger_move(canvas, 304.0, 128.0, finger: 2)
+    tab.finger_move(canvas, 144.0, 128.0)
+  }
+
+  tab.finger_up()
+  tab.finger_up(finger: 2)
+  visit.zoom = 2
+  match move {
+    :pinch => visit.corner = vec2(10, 6)
+    :two_fingers => visit.corner = vec2(6, 4)
+    :shift_drag => {
+      tab.key_down("shift")
+      tab.point_at(canvas, 400.0, 200.0)
+      tab.pointer_down()
+      tab.point_at(canvas, 80.0, 40.0)
+      tab.pointer_up()
+      tab.key_up("shift")
+      visit.corner = vec2(30, 16)
+    }
+    :arrows => {
+      for _ in 0..3 { tab.press("right") }
+      for _ in 0..5 { tab.press("down") }
+      visit.corner = vec2(22, 18)
+    }
+    :narrow_window => {
+      tab.resize(320, 384)
+      visit.corner = vec2(20, 6)
+    }
+  }
+}
+
+// Rests the mouse on a tile, and expects to be told when the twin's dried.
+fn expect_caption(visit: Visit, id: PolygonId) {
+  tick = visit.twin.flat.pans[id].dried_at else panic("the mosaic isn't finished")
+  visit.point_at(visit.twin.crust.sites[id])
+  expect visit.tab.texts(css(".kept"))
+    == ["Dried at {calendar.clock(tick)}, year {calendar.year(tick)}"]
+}
+
+test "once the view has moved, the picture and the caption show the tiles that are there" {
+  set_time_limit(12m)
+  var visit = Visit()
+  move_view(edit visit, each(Move.all))
+
+  // Any shower would have ended the greeting.
+  expect visit.tab.is_visible("The Salt Keeps the Sky")
+  visit.wait_until(502)
+
+  // This part of the window is inside even the narrow one, and above the bar.
+  sites = visit.twin.crust.sites
+  tiles =
+    visit.polygons(_ => true).filter(id => (sites[id] - visit.corner).max_abs_component() < 17)
+  expect_reflections(visit, tiles)
+  for id in spread_over(tiles, 12) { expect_caption(visit, id) }
+}
+
+test "once the view has moved, a finer shower lands under the pointer, or for R in the middle" {
+  set_time_limit(12m)
+  var visit = Visit()
+  move_view(edit visit, each(Move.two_fingers, Move.shift_drag))
+  visit.wait_until(495, draws: false)
+  (tapped, middle) = (visit.corner + vec2(9, 8), visit.corner + vec2(20, 12))
+  visit.tap(tapped)
+  visit.tab.press("r")
+  visit.twin.call_shower(middle, visit.shower_radius())
+  visit.wait_until(520, draws: false)
+
+  // With the whole flat in view, a shower reaches 3.36 steps.
+  (sites, pans) = (visit.twin.crust.sites, visit.twin.flat.pans)
+  for aim in [tapped, middle] {
+    center = sites[crust.polygon_at(sites, aim)]
+    for id, site in sites {
+      distance = (site - center).length()
+      if distance > 3.3 { continue }
+      is_new = pans[id].dried_at is some(tick) and tick > 495 * 20
+      may_get_runoff = lattice.neighbors(id)
+        .any(from => (sites[from] - center).length() < 1.68 and pans[from].floor > pans[id].floor)
+      if distance < 1.68 { expect is_new } else { expect may_get_runoff or not is_new }
+      expect_caption(visit, id)
+    }
+  }
+}
+
+test "last year's tiles keep their sky and their date, and the next mosaic has the new ridges" {
+  set_time_limit(12m)
+  var visit = Visit()
+  for (second, year) in [(640, 1), (1102, 2)] {
+    visit.wait_until(second)
+    tiles = visit.polygons(pan => pan.moment_kept() is some(tick) and calendar.year(tick) == year)
+    expect_reflections(visit, tiles)
+    above_bar = tiles.filter(id => visit.twin.crust.sites[id].y < 37)
+    for id in spread_over(above_bar, 12) { expect_caption(visit, id) }
+  }
+}
