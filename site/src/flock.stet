@@ -38,6 +38,11 @@ fn Pools.depth_at(self, at: Vec2) -> Int {
   @level - @crust.floors[crust.polygon_at(@crust.sites, at)]
 }
 
+// It's standing, and the season's water doesn't reach its feet.
+spec fn is_stranded(bird: Flamingo, pools: Pools) -> Bool {
+  bird.errand is :wading and pools.depth_at(bird.at) <= 0
+}
+
 // Of many random places, the nearest that's deep enough to land in.
 fn Pools.landing_near(self, wanted: Vec2, seed: Int) -> Vec2? {
   places = List.filled_by(200, k => (random_point(seed * 200 + k) * 0.84 + 0.08) * crust.size)
@@ -72,8 +77,12 @@ pub fn Flock.welcome(edit self, pools: Pools) {
 }
 
 pub fn Flock.step(edit self, pools: Pools, seconds: F32) {
+  claim every bird in @birds { not is_stranded(bird, pools) }
+
   waders = @birds.filter(bird => bird.errand is :wading)
   for k, edit bird in @birds {
+    invariant every done in 0..k { not is_stranded(@birds[done], pools) }
+
     match bird.errand {
       :wading => bird.wade(wish(bird, waders, pools), seconds)
       :flying_to(goal) => {
@@ -100,6 +109,8 @@ fn has_stayed_long_enough(bird: Flamingo, pools: Pools) -> Bool {
 
 // If the place where it stands or means to land is nearly dry, it looks for another.
 fn keep_to_water(edit bird: Flamingo, pools: Pools, seed: Int) {
+  claim not is_stranded(bird, pools)
+
   place = match bird.errand {
     :wading => bird.at
     :flying_to(goal) => goal
@@ -132,6 +143,11 @@ fn wish(bird: Flamingo, waders: [Flamingo], pools: Pools) -> Vec2 {
 
 // Puts up the birds that a shower falls on, and they settle again a little way off.
 pub fn Flock.startle(edit self, at: Vec2, radius: F32, pools: Pools) {
+  claim @birds.size == old @birds.size
+  claim every k, bird in @birds {
+    bird.errand is :flying_to(_) or identical(bird, (old @birds)[k])
+  }
+
   for k, edit bird in @birds {
     away = bird.at - at
     if bird.errand is not :wading or away.length() > radius + 2 { continue }

@@ -17,12 +17,12 @@ pub type World {
   spare: F64 = 0.0,
 }
   // The water lies on the ground whose ridges are drawn.
-  claim @crust.floors.size == polygon_count
+  claim @crust.sites.size == polygon_count and @crust.floors.size == polygon_count
   claim every id, pan in @flat.pans { pan.floor == @crust.floors[id] }
 
 pub fn World.new() -> World {
   claim every pan in result.flat.pans { pan.shows(result.flat.now) is none }
-  claim result.is_untouched()
+  claim result.is_untouched() and result.strands_no_bird()
 
   crust = Crust.of_year(1)
   World { crust, flat: Flat.new(crust.floors), weather: Weather(), flock: Flock() }
@@ -36,6 +36,7 @@ pub fn World.pan_at(self, at: Vec2) -> Pan { @flat.pans[crust.polygon_at(@crust.
 pub fn World.call_shower(edit self, at: Vec2, radius: F32) {
   // Its drops fall only as time passes.
   claim identical(@flat, old @flat) and identical(@crust, old @crust)
+  claim if old @strands_no_bird() { @strands_no_bird() }
 
   @weather.call_shower(at, radius, @crust.sites)
   @flock.startle(at, radius, Pools(@crust, @flat))
@@ -46,6 +47,7 @@ pub fn World.call_shower(edit self, at: Vec2, radius: F32) {
 pub fn World.advance(edit self, seconds: F64) {
   claim @flat.now >= old @flat.now
   claim keeps_its_tiles(old self, self)
+  claim if old @strands_no_bird() { @strands_no_bird() }
 
   // Until a shower is called, no pace and no length of frame can change what a tile holds.
   claim if old @is_untouched() { @is_untouched() }
@@ -54,6 +56,7 @@ pub fn World.advance(edit self, seconds: F64) {
   while ticks_left > 0.0 {
     invariant @flat.now >= old @flat.now and keeps_its_tiles(old self, self)
     invariant if old @is_untouched() { @is_untouched() }
+    invariant if old @strands_no_bird() { @strands_no_bird() }
 
     part = min(ticks_left, 1.0)
     ticks_left -= part
@@ -86,6 +89,11 @@ spec fn World.is_untouched(self) -> Bool {
       tick > 0 and water_table(tick) <= pan.floor < water_table(tick - 1)
     }
   }
+}
+
+// No flamingo stands on dry salt.
+spec fn World.strands_no_bird(self) -> Bool {
+  every bird in @flock.birds { bird.errand is not :wading or @pan_at(bird.at).is_wet() }
 }
 
 fn World.tick(edit self) {
