@@ -1,5 +1,5 @@
 import shading
-import test_tabs { css }
+import test_tabs { css, wait }
 import ./visit { Visit, is_apricot, is_blue, is_white }
 
 with test_tabs
@@ -47,4 +47,44 @@ test "a pinch calls no rain, but a tap does, and so does R" {
   visit.wait_until(4)
   places = [shading.vec2(25, 6), shading.vec2(30, 6), shading.vec2(15, 30), shading.vec2(40, 24)]
   expect places.map(at => is_white(visit.color_of_polygon(at))) == [true, true, false, false]
+}
+
+test "a held shower keeps its tile wet until it's let go" {
+  set_time_limit(6m)
+  var visit = Visit()
+  visit.wait_until(495, draws: false)
+  highest = visit.places(pan => pan.floor > 9000)[0]
+  visit.point_at(highest)
+  visit.tab.pointer_down()
+
+  // One tap's puddle lasts 13 seconds at the most.
+  visit.wait_until(520, draws: false)
+  expect visit.tab.count(css(".kept")) == 0
+  visit.tab.pointer_up()
+  visit.wait_until(590, draws: false)
+  expect visit.tab.count(css(".kept")) == 1
+}
+
+test "a finger rains only once it has waited for a second one, and not if it's canceled" {
+  set_time_limit(6m)
+  (tab, greeting) = (Visit().tab, "The Salt Keeps the Sky")  // The first shower ends this.
+  tab.set_frame_rate(50)
+  wait(500ms)
+  tab.finger_down(css("canvas"), 200.0, 150.0)
+  wait(150ms)
+  tab.finger_down(css("canvas"), 240.0, 150.0, finger: 2)
+  wait(500ms)
+  tab.finger_up(finger: 2)
+  wait(500ms)
+  tab.finger_up()
+  expect tab.is_visible(greeting)
+
+  tab.finger_down(css("canvas"), 200.0, 150.0)
+  tab.cancel_touch()
+  wait(500ms)
+  expect tab.is_visible(greeting)
+
+  tab.finger_down(css("canvas"), 200.0, 150.0)
+  wait(300ms)
+  expect not tab.is_visible(greeting)
 }
