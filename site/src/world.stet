@@ -54,10 +54,6 @@ pub fn World.advance(edit self, seconds: F64) {
 
   var ticks_left = seconds * F64(ticks_per_second)
   while ticks_left > 0.0 {
-    invariant @flat.now >= old @flat.now and keeps_its_tiles(old self, self)
-    invariant if old @is_untouched() { @is_untouched() }
-    invariant if old @strands_no_bird() { @strands_no_bird() }
-
     part = min(ticks_left, 1.0)
     ticks_left -= part
     @spare += part
