@@ -2,7 +2,7 @@
 import shading { Vec2 }
 import ./calendar { Tick, ticks_per_second, water_table }
 import ./crust { Crust }
-import ./flat { Flat, keeps_its_moment }
+import ./flat { Flat, keeps_its_moment, soak_per_tick }
 import ./flock { Flock, Pools }
 import ./lattice { polygon_count }
 import ./pan { Pan }
@@ -98,6 +98,10 @@ fn World.tick(edit self) {
   claim every id, pan in @flat.pans {
     pan.is_wet() or keeps_its_moment((old @flat.pans)[id], pan, @flat.now)
   }
+
+  // Once the showers have all fallen, nothing else keeps their water from settling.
+  claim old @weather.has_shower()
+    or @flat.crest == max(old @flat.crest - soak_per_tick, water_table(@flat.now))
 
   // The ridges take the next year's shape at one tick of each year, and never move at any other.
   claim if @flat.is_time_to_shift() {
