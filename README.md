@@ -18,28 +18,35 @@ A shower on the season's water doesn't make that spot dry any sooner. And even o
 
 ## Its rules
 
-The water is kept in whole numbers, in site/src/flat.stet, and no other module can change it. These rules are **proved** of it:
+The water is kept in whole numbers, in site/src/flat.stet, and no other module can change it. It moves in ticks, twenty to a second. These rules are **proved**, for every call that returns. It isn't proved that nothing panics.
 
-- **A dry polygon holds exactly the moment it dried, until water covers it again.** No passing of time, rain elsewhere or runoff changes that moment. At first, no polygon holds one.
-- **Water fills the low ground.** Every polygon below the water table is always filled at least up to it, and time alone raises no water above it.
-- **Water settles.** A shower's water can stand higher for a while, but the limit on its height falls at every tick until it meets the water table. Then all the water is level, no dry polygon lies as low as a wet one, and time alone keeps it so.
-- **Runoff neither makes nor loses water,** and no spill lifts water above the polygon that it came from.
-- **The ground changes height only while all of it is under water,** so no mosaic is broken up.
+| Proved | Where the proof stops, and tests take over |
+|-|-|
+| **A dry polygon holds exactly the moment it dried, until water covers it again.** No passing of time, rain elsewhere or runoff changes that moment. At first, no polygon holds one | That the page keeps one world, and moves it on at each frame |
+| **A tile's pane has the sky of that moment,** and no water, whatever the time. Its caption is given that moment too | Finding the right polygon, working out the sky, drawing it, and wording the caption |
+| **The water table rises all through the rains, and falls all through the drying,** with no jump, in every year | When each season begins, and what the clock says |
+| **Water fills the low ground.** Every polygon below the water table is always filled at least up to it, and time alone raises no water above it | That each year's ground has hollows |
+| **A puddle sinks a millimeter a second,** whatever stands elsewhere, until it meets its floor or the water table. Left alone, it dries on the very tick that its depth gives | Rain and runoff change its depth, so when a shower's tiles dry is only tested |
+| **Water settles.** Once the showers stop, the limit on their water's height falls at every tick until it meets the water table. Then all the water is level, no dry polygon lies as low as a wet one, and time alone keeps it so | That a shower does stop |
+| **Runoff neither makes nor loses water, and never lifts it.** No more water stands above any height than before. A polygon that gains is left below an overfull neighbor, and one that loses keeps what its ridges hold | That the lattice's neighbors lie side by side in the picture |
+| **Runoff does run.** If any polygon's water stands 1.2 mm above both its ridges and a neighbor, some water ends lower. Otherwise none moves | That every such polygon spills, how much, into which neighbor, and that the world calls for runoff |
+| **The ridges move only while the whole flat is under water,** so no mosaic is broken up. The water always lies on the heights that go with the drawn ridges | That they move 215 seconds into each year, and to a new shape |
+| **Until a shower is called, each tile holds a tick at which the water table fell to its floor,** at any pace and with any length of frame | That frames lose no time, and the mosaic after showers |
+| **No flamingo stands on dry salt** | That any come, land or leave |
+| **The hint never shows while the season's water covers half of the polygons or more** | That it does show at those two dusks, and that the page follows its rule |
+| **No shower makes the hint come or go.** It depends only on the time and the heights of the ground | That taps all over the picture while it shows mostly dry by 19:30 |
 
-Two more are **proved** of the rule for the hint, in site/src/hint.stet:
+These are **only tested** too:
 
-- **The hint never shows while the season's water covers half of the polygons or more.**
-- **No shower makes the hint come or go.** It depends only on the time and the heights of the ground.
+- **All standing water reflects one sky, and a tile keeps the very clouds or stars that it dried under.** Tests work out the sky on the CPU, and compare samples of the picture's pixels with it, to within 2 in 255: in separate pools, in showers' puddles, and in tiles of two years. They share the sky's own formulas, and leave out pixels near a ridge, a bird or a ripple. Another compares tiles with their water in its last instant.
+- Other tests of pixels find white salt, pools in the low ground, no seam across the flood, clouds, a rainbow, sunset, stars, rain, ripples, and flamingos with their reflections. They also find that tiles' middles are exactly the same at noon and at midnight. The ridges, and the shadows of ridges and birds, belong to the present.
+- Showers that are called at the same ticks give the same mosaic at every pace, and with long, short or uneven frames. A held shower is called again at each frame, so it isn't covered.
+- A shower falls within its radius, and most where it's pointed. After a pinch or a pan, the picture, the caption and showers all follow the view.
+- Years 145, 4,321 and 1,000,000 have their flood, flamingos and mosaic, and the sky moves as finely after a million years as at first. Only the first two years are ever drawn in a test.
 
-These are **only tested**:
+Whatever indexes, ranges and sums the compiler can't prove safe are **checked at run time**.
 
-- The water table rises and falls with the seasons, and an overfull polygon does spill toward the hollow.
-- A shower lands where it's called, and the ridges move at the same moment as the heights, once a year.
-- The hint does show at those two dusks, and the page follows its rule. Taps all over the picture while it shows mostly dry by 19:30.
-- Flamingos come and go each year, and never stand on dry salt.
-- The picture follows the rules. Tests read its pixels, and find white salt, pools in the low ground, one sky with no seam across the flood, clouds, a rainbow, sunset, stars, rain, ripples, and flamingos with their reflections. They also find that tiles have their own hour's color, and that their middles are exactly the same at noon and at midnight. The ridges, and the shadows of ridges and birds, belong to the present.
-
-The crystals, the meteors, the Milky Way and the birds' poses have only been looked at. It has been run only on Chromium's software GPU, so its frame rate on a real one isn't known.
+The crystals' shapes, the meteors, the Milky Way and the birds' poses have only been looked at. A drag with the right button isn't tested, since a test's tab can't make one. It has been run only on Chromium's software GPU, so its frame rate on a real one isn't known.
 
 ## Choices
 
