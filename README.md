@@ -26,7 +26,7 @@ The water is kept in whole numbers, in site/src/flat.stet, and no other module c
 | **A tile's pane has the sky of that moment,** and no water, whatever the time. Its caption is given that moment too | Finding the right polygon, working out the sky, drawing it, and wording the caption |
 | **The water table rises all through the rains, and falls all through the drying,** with no jump, in every year | When each season begins, and what the clock says |
 | **Water fills the low ground.** Every polygon below the water table is always filled at least up to it, and time alone raises no water above it | That each year's ground has hollows |
-| **A puddle sinks a millimeter a second,** whatever stands elsewhere, until it meets its floor or the water table. Left alone, it dries on the very tick that its depth gives | Rain and runoff change its depth, so when a shower's tiles dry is only tested |
+| **A puddle sinks a millimeter a second,** whatever stands elsewhere, until it meets its floor or the water table. Left alone above the water table, it dries on the very tick that its depth gives | Rain and runoff change its depth, so when a shower's tiles dry is only tested |
 | **Water settles.** Once the showers stop, the limit on their water's height falls at every tick until it meets the water table. Then all the water is level, no dry polygon lies as low as a wet one, and time alone keeps it so | That a shower does stop |
 | **Runoff neither makes nor loses water, and never lifts it.** No more water stands above any height than before. A polygon that gains is left below an overfull neighbor, and one that loses keeps what its ridges hold | That the lattice's neighbors lie side by side in the picture |
 | **Runoff does run.** If any polygon's water stands 1.2 mm above both its ridges and a neighbor, some water ends lower. Otherwise none moves | That every such polygon spills, how much, into which neighbor, and that the world calls for runoff |
@@ -38,7 +38,7 @@ The water is kept in whole numbers, in site/src/flat.stet, and no other module c
 
 These are **only tested** too:
 
-- **All standing water reflects one sky, and a tile keeps the very clouds or stars that it dried under.** Tests work out the sky on the CPU, and compare samples of the picture's pixels with it, to within 2 in 255: in separate pools, in showers' puddles, and in tiles of two years. They share the sky's own formulas, and leave out pixels near a ridge, a bird or a ripple. Another compares tiles with their water in its last instant.
+- **All standing water reflects one sky, and a tile keeps the very clouds or stars that it dried under.** Tests work out the sky on the CPU, and compare samples of the picture's pixels with it, to within 2 in 255 and a hundredth of a polygon: in separate pools, in showers' puddles, and in tiles of two years. They share the sky's own formulas, and leave out pixels near a ridge, a bird or a ripple. Another compares tiles with their water in its last instant.
 - Other tests of pixels find white salt, pools in the low ground, no seam across the flood, clouds, a rainbow, sunset, stars, rain, ripples, and flamingos with their reflections. They also find that tiles' middles are exactly the same at noon and at midnight. The ridges, and the shadows of ridges and birds, belong to the present.
 - Showers that are called at the same ticks give the same mosaic at every pace, and with long, short or uneven frames. A held shower is called again at each frame, so it isn't covered.
 - A shower falls within its radius, and most where it's pointed. After a pinch or a pan, the picture, the caption and showers all follow the view.
