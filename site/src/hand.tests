@@ -88,3 +88,13 @@ test "a finger rains only once it has waited for a second one, and not if it's c
   wait(300ms)
   expect not tab.is_visible(greeting)
 }
+
+test "P pauses time even if it's held until it repeats" {
+  set_time_limit(3m)
+  tab = Visit().tab
+  tab.key_down("p")
+  tab.key_repeat("p")
+  tab.key_up("p")
+  wait(2s)
+  expect tab.is_visible("Year 1 · 08:03")
+}
