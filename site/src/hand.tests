@@ -98,3 +98,20 @@ test "P pauses time even if it's held until it repeats" {
   wait(2s)
   expect tab.is_visible("Year 1 · 08:03")
 }
+
+test "each press of a pace's key turns it on or off once, however long it's held" {
+  set_time_limit(3m)
+  tab = Visit().tab
+  for (key, button) in [("p", "Pause"), ("h", "Hurry"), ("d", "To dusk")] {
+    for is_on in [true, false] {
+      tab.key_down(key)
+      for _ in 0..4 {
+        expect tab.attribute(button, "aria-pressed") == "{is_on}"
+        tab.key_repeat(key)
+      }
+
+      tab.key_up(key)
+      expect tab.attribute(button, "aria-pressed") == "{is_on}"
+    }
+  }
+}
