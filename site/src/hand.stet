@@ -84,7 +84,7 @@ pub fn press_key(event: KeyEvent) {
   // The bar's buttons have no use for the view's keys, so those count wherever the focus is.
   on_picture = KeyEvent { ..event, target_is_self: true }
   match @listener.press(event, commands) {
-    some(:pace(pace)) => stage.toggle(pace)
+    some(:pace(pace)) => if not event.repeat { stage.toggle(pace) }
     some(:shower) => stage.call_shower(width / 2.0, height / 2.0)
     none => if gestures.key(on_picture, width, height) is some(motion) { stage.look(motion) }
   }
