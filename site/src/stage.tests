@@ -1,10 +1,10 @@
 import shading { vec2 }
-import test_tabs { css }
+import test_tabs { css, wait }
 import ./calendar
 import ./crust
 import ./lattice { PolygonId }
 import ./reflections { expect_reflections }
-import ./visit { Visit, spread_over }
+import ./visit { Visit, is_blue, spread_over }
 
 with test_tabs
 
@@ -112,4 +112,18 @@ test "last year's tiles keep their sky and their date, and the next mosaic has t
     above_bar = tiles.filter(id => visit.twin.crust.sites[id].y < 37)
     for id in spread_over(above_bar, 12) { expect_caption(visit, id) }
   }
+}
+
+test "a tap that comes before the GPU has started rains where it landed" {
+  set_time_limit(3m)
+  visit = Visit()
+  visit.tab.lose_gpu(missing_for: 1s)
+  visit.tab.reload()
+  visit.point_at(vec2(20, 12))
+  visit.tab.pointer_down()
+  visit.tab.pointer_up()
+  wait(4s)
+  visit.tab.set_gpu_drawing(true)
+  wait(500ms)
+  expect is_blue(visit.color_of_polygon(vec2(20, 12)))
 }
