@@ -13,6 +13,11 @@ import ./stage
 // A hidden tab gets no frames, and the world waits for it.
 const longest_frame_seconds = 0.25
 
+// A point of the window is turned into a place on the flat only after the window has been measured.
+// A handler can't leave that to the frames, since there are none while the GPU is away.
+claim before stage.call_shower(_, _) { stage.resize called }
+claim before stage.look(_) { stage.resize called }
+
 var screen: HTMLCanvasElement? = none
 var has_gpu: Bool? = none
 
