@@ -34,6 +34,11 @@ task find_gpu {
   }
 }
 
+fn measure() {
+  canvas = @screen else panic("the canvas is mounted before any event")
+  stage.resize(F64(canvas.client_width), F64(canvas.client_height))
+}
+
 task play {
   run while @has_gpu == true and @screen is some(canvas)
 
@@ -44,7 +49,7 @@ task play {
     seconds = min((now - last_frame) / 1000.0, longest_frame_seconds)
     last_frame = now
     graphics.resize_to_display(canvas)
-    stage.resize(F64(canvas.client_width), F64(canvas.client_height))
+    measure()
     hand.hold(seconds)
     stage.advance(seconds)
     picture.draw(canvas, stage.world, stage.camera.view(), noise)
@@ -52,17 +57,17 @@ task play {
 }
 
 view Page() {
-  <main class="dark" on.keydown={hand.press_key(event)}>
+  <main class="dark" on.keydown={measure(); hand.press_key(event)}>
     <canvas
       role="img"
       aria-label="The Uyuni salt flat, seen from above. Pools reflect the sky, and dry into a mosaic of it. Press anywhere, or press R, to call a shower. The arrow keys, + and - move the view."
       on.mount={@screen = element}
       on.pointerdown={hand.press(event)}
-      on.pointermove={hand.move(event)}
-      on.pointerup={hand.lift(event)}
+      on.pointermove={measure(); hand.move(event)}
+      on.pointerup={measure(); hand.lift(event)}
       on.pointercancel={hand.cancel(event)}
       on.pointerleave={hand.leave()}
-      on.wheel.prevent={hand.turn_wheel(event)}
+      on.wheel.prevent={measure(); hand.turn_wheel(event)}
       on.contextmenu={event.prevent_default()}
     ></canvas>
     if @has_gpu == false {
