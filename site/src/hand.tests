@@ -115,3 +115,19 @@ test "each press of a pace's key turns it on or off once, however long it's held
     }
   }
 }
+
+test "a shower that's held as the tab is left has stopped when the viewer comes back" {
+  set_time_limit(6m)
+  var visit = Visit()
+  visit.wait_until(495, draws: false)
+  visit.point_at(visit.places(pan => pan.floor > 9000)[0])
+  visit.tab.pointer_down()
+  visit.wait_until(497, draws: false)
+  expect visit.tab.count(css(".kept")) == 0
+
+  // The button is let go elsewhere, so the page never hears of it.
+  visit.tab.hide()
+  visit.tab.show()
+  visit.wait_until(540, draws: false)
+  expect visit.tab.count(css(".kept")) == 1
+}
