@@ -127,3 +127,39 @@ test "a tap that comes before the GPU has started rains where it landed" {
   wait(500ms)
   expect is_blue(visit.color_of_polygon(vec2(20, 12)))
 }
+
+type Grip = mouse | finger | key | shift_drag
+
+test "whatever was held as the tab was left, the page comes back with nothing held" {
+  set_time_limit(12m)
+  var visit = Visit()
+  move_view(edit visit, :pinch)
+  visit.wait_until(495, draws: false)
+  (tab, canvas) = (visit.tab, css("canvas"))
+  tab.point_at(canvas, 320.0, 192.0)
+  match each(Grip.all) {
+    :mouse => tab.pointer_down()
+    :finger => tab.finger_down(canvas, 320.0, 192.0)
+    :key => tab.key_down("r")
+    :shift_drag => {
+      tab.key_down("shift")
+      tab.pointer_down()
+      tab.key_up("shift")
+    }
+  }
+
+  tab.hide()
+  tab.show()
+  visit.wait_until(530, draws: false)
+  expect tab.count(css(".kept")) == 1
+
+  // The mouse no longer drags the view, and a new finger isn't taken for the second of a pinch.
+  far_off = visit.polygons(_ => true).filter(id => visit.twin.crust.sites[id].y < 10)
+  for id in spread_over(far_off, 5) { expect_caption(visit, id) }
+  tab.point_at(canvas, 320.0, 192.0)
+  tab.finger_down(canvas, 320.0, 192.0, finger: 2)
+  tab.finger_up(finger: 2)
+  visit.wait_until(532, draws: false)
+  tab.point_at(canvas, 321.0, 192.0)
+  expect tab.count(css(".kept")) == 0
+}
