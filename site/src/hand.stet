@@ -29,6 +29,15 @@ var brush: Brush? = none
 // Where the mouse is, while it's over the picture.
 pub var hovering: Vec2<F64>? = none
 
+// A button that's let go in another tab or window may never be reported.
+task let_go_on_leaving {
+  loop {
+    await Window.wait_for(["blur", "visibilitychange"])
+    @pointers = gestures.Pointers()
+    @brush = none
+  }
+}
+
 pub fn press(event: PointerEvent) {
   @pointers.press(event)
   @brush = none
