@@ -57,17 +57,32 @@ task play {
 }
 
 view Page() {
-  <main class="dark" on.keydown={measure(); hand.press_key(event)}>
+  <main
+    class="dark"
+    on.keydown={
+      measure()
+      hand.press_key(event)
+    }
+  >
     <canvas
       role="img"
       aria-label="The Uyuni salt flat, seen from above. Pools reflect the sky, and dry into a mosaic of it. Press anywhere, or press R, to call a shower. The arrow keys, + and - move the view."
       on.mount={@screen = element}
       on.pointerdown={hand.press(event)}
-      on.pointermove={measure(); hand.move(event)}
-      on.pointerup={measure(); hand.lift(event)}
+      on.pointermove={
+        measure()
+        hand.move(event)
+      }
+      on.pointerup={
+        measure()
+        hand.lift(event)
+      }
       on.pointercancel={hand.cancel(event)}
       on.pointerleave={hand.leave()}
-      on.wheel.prevent={measure(); hand.turn_wheel(event)}
+      on.wheel.prevent={
+        measure()
+        hand.turn_wheel(event)
+      }
       on.contextmenu={event.prevent_default()}
     ></canvas>
     if @has_gpu == false {
