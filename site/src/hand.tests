@@ -131,3 +131,33 @@ test "a shower that's held as the tab is left has stopped when the viewer comes 
   visit.wait_until(540, draws: false)
   expect visit.tab.count(css(".kept")) == 1
 }
+
+// Holds a shower on the middle of the mosaic for ten of the world's seconds, and gives the captions
+// of a row of tiles there once they've dried.
+fn tiles_after_holding(is_hurried: Bool) -> List<Text> {
+  var visit = Visit()
+  visit.wait_until(495, draws: false)
+  tab = visit.tab
+  visit.point_at(shading.vec2(40, 24))
+  if is_hurried { tab.press("h") }
+  tab.pointer_down()
+  wait(if is_hurried { 1s } else { 10s })
+  tab.pointer_up()
+  if is_hurried { tab.press("h") }
+  expect tab.is_visible("Year 1 · 13:00")
+
+  visit.twin.advance(10.0)
+  visit.wait_until(596, draws: false)
+  captions = List.filled_by(13, k => {
+    visit.point_at(shading.vec2(34 + F32(k), 24))
+    tab.texts(css(".kept")).first() else panic("a tile is still wet")
+  })
+
+  tab.close()
+  captions
+}
+
+test "a held shower leaves the same tiles when time is hurried" {
+  set_time_limit(6m)
+  expect tiles_after_holding(true) == tiles_after_holding(false)
+}
