@@ -1,5 +1,6 @@
 import shading
-import test_tabs { css, wait }
+import test_tabs { BrowserTab, css, wait }
+import ./pace { Pace }
 import ./visit { Visit, is_apricot, is_blue, is_white }
 
 with test_tabs
@@ -132,18 +133,23 @@ test "a shower that's held as the tab is left has stopped when the viewer comes 
   expect visit.tab.count(css(".kept")) == 1
 }
 
+type Grip = mouse | key
+
 // Holds a shower on the middle of the mosaic for ten of the world's seconds, and gives the captions
 // of a row of tiles there once they've dried.
-fn tiles_after_holding(is_hurried: Bool) -> List<Text> {
+fn tiles_after_holding(grip: Grip, pace: Pace, frame_rate: Int) -> List<Text> {
   var visit = Visit()
   visit.wait_until(495, draws: false)
-  tab = visit.tab
   visit.point_at(shading.vec2(40, 24))
-  if is_hurried { tab.press("h") }
-  tab.pointer_down()
-  wait(if is_hurried { 1s } else { 10s })
-  tab.pointer_up()
-  if is_hurried { tab.press("h") }
+  tab = visit.tab
+  set_pace(tab, pace, frame_rate)
+  half = 5s / pace.speed.to_int_clamped(1, 100)
+  if grip == :key { tab.key_down("r") } else { tab.pointer_down() }
+  wait(half)
+  if grip == :key { tab.key_repeat("r") }
+  wait(half)
+  if grip == :key { tab.key_up("r") } else { tab.pointer_up() }
+  set_pace(tab, :natural, 4)
   expect tab.is_visible("Year 1 · 13:00")
 
   visit.twin.advance(10.0)
@@ -157,7 +163,28 @@ fn tiles_after_holding(is_hurried: Bool) -> List<Text> {
   captions
 }
 
-test "a held shower leaves the same tiles when time is hurried" {
-  set_time_limit(6m)
-  expect tiles_after_holding(true) == tiles_after_holding(false)
+// Time is paused while the frames change their rate, so that none of it passes.
+fn set_pace(tab: BrowserTab, pace: Pace, frame_rate: Int) {
+  tab.press("p")
+  tab.set_frame_rate(frame_rate)
+  wait(1s)
+  match pace {
+    :paused => {}
+    :natural => tab.press("p")
+    :hurried => tab.press("h")
+    :to_dusk => tab.press("d")
+  }
+}
+
+test "a held shower leaves the same tiles at any pace and frame rate, by the mouse or by R" {
+  set_time_limit(12m)
+  wanted = tiles_after_holding(:mouse, :natural, 20)
+  for (grip, pace, frame_rate) in [
+    (Grip.mouse, Pace.hurried, 4),
+    (:mouse, :to_dusk, 20),
+    (:key, :natural, 4),
+    (:key, :hurried, 20),
+  ] {
+    expect tiles_after_holding(grip, pace, frame_rate) == wanted
+  }
 }
