@@ -16,6 +16,7 @@ const longest_frame_seconds = 0.25
 // A point of the window is turned into a place on the flat only after the window has been measured.
 // A handler can't leave that to the frames, since there are none while the GPU is away.
 claim before stage.call_shower(_, _) { stage.resize called }
+claim before stage.advance(_, _) { stage.resize called }
 claim before stage.look(_) { stage.resize called }
 
 var screen: HTMLCanvasElement? = none
@@ -51,7 +52,7 @@ task play {
     graphics.resize_to_display(canvas)
     measure()
     hand.hold(seconds)
-    stage.advance(seconds)
+    stage.advance(seconds, hand.held_shower())
     picture.draw(canvas, stage.world, stage.camera.view(), noise)
   }
 }
@@ -63,6 +64,7 @@ view Page() {
       measure()
       hand.press_key(event)
     }
+    on.keyup={hand.lift_key()}
   >
     <canvas
       role="img"

@@ -20,21 +20,23 @@ const pinch_seconds = 0.2
 
 // A pointer that's calling rain. It's now `at` one point of the window, and has rained as far as
 // `from`.
-data Brush { from: Vec2<F64>, at: Vec2<F64>, seconds_to_wait: F64 }
+data Brush { from: Vec2<F64>, at: Vec2<F64>, seconds_to_wait: F64, is_raining: Bool = false }
 
 var listener = shortcuts.Listener()
 var pointers = gestures.Pointers()
 var brush: Brush? = none
+var is_shower_key_down = false
 
 // Where the mouse is, while it's over the picture.
 pub var hovering: Vec2<F64>? = none
 
-// A button that's let go in another tab or window may never be reported.
+// A button or a key that's let go in another tab or window may never be reported.
 task let_go_on_leaving {
   loop {
     await Window.wait_for(["blur", "visibilitychange"])
     @pointers = gestures.Pointers()
     @brush = none
+    @is_shower_key_down = false
   }
 }
 
@@ -62,6 +64,14 @@ pub fn hold(seconds: F64) {
   if held.seconds_to_wait <= 0.0 { rain_along_brush() }
 }
 
+// The point of the window on which a shower is being held.
+pub fn held_shower() -> Vec2<F64>? {
+  if @brush is some(held) and held.is_raining { return held.at }
+  if @is_shower_key_down { middle() } else { none }
+}
+
+fn middle() -> Vec2<F64> { vec2(stage.camera.width, stage.camera.height) / 2.0 }
+
 pub fn lift(event: PointerEvent) {
   @pointers.lift(event)
   rain_along_brush()
@@ -82,7 +92,7 @@ fn rain_along_brush() {
     stage.call_shower(at.x, at.y)
   }
 
-  @brush = Brush { ..held, from: held.at }
+  @brush = Brush { ..held, from: held.at, is_raining: true }
 }
 
 pub fn turn_wheel(event: PointerEvent) { stage.look(gestures.wheel(event, always_zooms: true)) }
@@ -94,7 +104,13 @@ pub fn press_key(event: KeyEvent) {
   on_picture = KeyEvent { ..event, target_is_self: true }
   match @listener.press(event, commands) {
     some(:pace(pace)) => if not event.repeat { stage.toggle(pace) }
-    some(:shower) => stage.call_shower(width / 2.0, height / 2.0)
+    some(:shower) => {
+      @is_shower_key_down = true
+      stage.call_shower(middle().x, middle().y)
+    }
     none => if gestures.key(on_picture, width, height) is some(motion) { stage.look(motion) }
   }
 }
+
+// Any key counts, since a Mac doesn't report R's release while Command is down.
+pub fn lift_key() { @is_shower_key_down = false }

@@ -1,6 +1,6 @@
 // How fast time passes.
 import ./calendar { Tick }
-import ./world { World }
+import ./world { Shower, World }
 
 pub table Pace | speed: F64 {
   paused       | 0.0
@@ -13,14 +13,14 @@ pub table Pace | speed: F64 {
 pub const dusk_hour = 17.0
 
 // Moves the world on by this many of the viewer's seconds. A run to dusk ends when it gets there.
-pub fn Pace.run(edit self, edit world: World, seconds: F64) {
+pub fn Pace.run(edit self, edit world: World, seconds: F64, held: Shower? = none) {
   var span = seconds * @speed
   if self == :to_dusk {
     left = F64(next_dusk(world.flat.now) - world.flat.now) / F64(calendar.ticks_per_second)
     if left <= span { (span, self) = (left, :natural) }
   }
 
-  world.advance(span)
+  world.advance(span, held: held)
 }
 
 fn next_dusk(now: Tick) -> Tick {

@@ -1,16 +1,16 @@
 import shading { vec2 }
 
 // Watches until this second, with frames whose lengths go round this list. The last is cut short.
-fn watch(edit world: World, second: Int, chosen: Pace, frames: [F64]) {
+fn watch(edit world: World, second: Int, chosen: Pace, frames: [F64], held: Shower? = none) {
   var pace = chosen, count = 0
   while world.flat.now < second * 20 {
     seconds_left = F64(second) + 0.025 - world.time() / 20.0
-    pace.run(edit world, min(frames[count % frames.size], seconds_left / pace.speed))
+    pace.run(edit world, min(frames[count % frames.size], seconds_left / pace.speed), held: held)
     (pace, count) = (chosen, count + 1)
   }
 }
 
-// The first year, with one shower held on a shore and another on the finished mosaic.
+// The first year, with taps on a shore and on the finished mosaic, and then a held shower.
 fn showered_year(pace: Pace, frames: [F64]) -> World {
   var world = World()
   for (start, spot) in [(390, vec2(40, 12)), (520, vec2(20, 30))] {
@@ -20,6 +20,7 @@ fn showered_year(pace: Pace, frames: [F64]) -> World {
     }
   }
 
+  watch(edit world, 527, pace, frames, held: Shower { at: vec2(60, 20), radius: 3 })
   watch(edit world, 600, pace, frames)
   world
 }

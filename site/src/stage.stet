@@ -1,15 +1,20 @@
 // The page's state: the world, and how the viewer is watching it.
+import vectors { Vec2 }
 import extra/gestures { Motion }
 import ./camera { Camera }
 import ./pace { Pace }
-import ./world { World }
+import ./world { Shower, World }
 
 pub var world = World()
 pub var pace = Pace.natural
 pub var camera = Camera()
 pub var has_called_shower = false
 
-pub fn advance(seconds: F64) { @pace.run(edit @world, seconds) }
+// `held` is the point of the window, if any, on which the viewer is holding a shower.
+pub fn advance(seconds: F64, held: Vec2<F64>?) {
+  shower = held.map(at => shower_under(at.x, at.y))
+  @pace.run(edit @world, seconds, held: shower)
+}
 
 // Choosing the pace that's already on goes back to the natural one.
 pub fn toggle(chosen: Pace) {
@@ -20,11 +25,16 @@ pub fn resize(width: F64, height: F64) { @camera.resize(width, height) }
 
 pub fn look(motion: Motion) { @camera.follow(motion) }
 
-// Calls a shower onto this point of the window. It looks the same size however near the view is,
-// so zooming in gives a finer brush. Rain can't fall while time is stopped, so this starts it.
+// A shower looks the same size however near the view is, so zooming in gives a finer brush.
+fn shower_under(x: F64, y: F64) -> Shower {
+  Shower { at: @camera.place_under(x, y), radius: @camera.view().size.length() * 0.036 }
+}
+
+// Calls a shower onto this point of the window. Rain can't fall while time is stopped, so this
+// starts it.
 pub fn call_shower(x: F64, y: F64) {
-  radius = @camera.view().size.length() * 0.036
-  @world.call_shower(@camera.place_under(x, y), radius)
+  shower = shower_under(x, y)
+  @world.call_shower(shower.at, shower.radius)
   @has_called_shower = true
   if @pace == :paused { @pace = :natural }
 }

@@ -8,6 +8,8 @@ import ./lattice { polygon_count }
 import ./pan { Pan }
 import ./weather { Weather }
 
+pub data Shower { at: Vec2, radius: F32 }
+
 // `spare` is the part of a tick that has passed since the flat's last one.
 pub type World {
   pub readonly crust: Crust,
@@ -43,14 +45,14 @@ pub fn World.call_shower(edit self, at: Vec2, radius: F32) {
 }
 
 // The water moves in whole ticks. The birds move at every frame, but by no more than a tick at
-// once.
-pub fn World.advance(edit self, seconds: F64) {
+// once. A shower that's `held` is called again after every tick, however many a frame has.
+pub fn World.advance(edit self, seconds: F64, held: Shower? = none) {
   claim @flat.now >= old @flat.now
   claim keeps_its_tiles(old self, self)
   claim if old @strands_no_bird() { @strands_no_bird() }
 
   // Until a shower is called, no pace and no length of frame can change what a tile holds.
-  claim if old @is_untouched() { @is_untouched() }
+  claim if old @is_untouched() and held is none { @is_untouched() }
 
   var ticks_left = seconds * F64(ticks_per_second)
   while ticks_left > 0.0 {
@@ -60,6 +62,7 @@ pub fn World.advance(edit self, seconds: F64) {
     if @spare >= 1.0 {
       @spare -= 1.0
       @tick()
+      if held is some(shower) { @call_shower(shower.at, shower.radius) }
     }
 
     @flock.step(Pools(@crust, @flat), F32(part / F64(ticks_per_second)))
