@@ -2,8 +2,10 @@ import shading { vec2 }
 import test_tabs { css, wait }
 import ./calendar
 import ./crust
+import ./grain { CpuGrain }
 import ./lattice { PolygonId }
 import ./reflections { expect_reflections }
+import ./salt { Spot }
 import ./visit { Visit, is_blue, spread_over }
 
 with test_tabs
@@ -162,4 +164,27 @@ test "whatever was held as the tab was left, the page comes back with nothing he
   visit.wait_until(532, draws: false)
   tab.point_at(canvas, 321.0, 192.0)
   expect tab.count(css(".kept")) == 0
+}
+
+test "right beside a ridge, the caption names the tile that's drawn under the mouse" {
+  set_time_limit(6m)
+  var visit = Visit()
+  move_view(edit visit, :pinch)
+  visit.wait_until(502, draws: false)
+  pixel = visit.pixel_width()
+  spots = List.filled_by(600, x => {
+    Spot.new(
+      visit.corner + vec2(F32(x) + 20, 100) * pixel,
+      pixel,
+      visit.twin.crust.sites,
+      CpuGrain {},
+    )
+  })
+
+  for spot in spread_over(spots.filter(spot => 0.005 < spot.ridge.distance < 0.05), 30) {
+    visit.point_at(spot.at)
+    caption = visit.tab.texts(css(".kept"))
+    expect_caption(visit, spot.id)
+    expect visit.tab.texts(css(".kept")) == caption
+  }
 }
