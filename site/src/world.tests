@@ -1,4 +1,6 @@
 import shading { random, vec2 }
+import ./grain { CpuGrain }
+import ./salt { Spot }
 
 test "a shower wets the spot, runs toward the hollow, and leaves new moments only where it went" {
   set_time_limit(2m)
@@ -117,4 +119,19 @@ test "a late year has its flood, its flamingos, new ridges and a mosaic of every
   }
 
   expect tiles_by_hour.all(tiles => tiles > 30)
+}
+
+test "any place is in the same polygon for the picture, the world and the finest shower" {
+  set_time_limit(3m)
+  start = World.in_year(each(1, 2, 145))
+  for k in 0..300 {
+    at = vec2(random(2 * k), random(2 * k + 1)) * crust.size
+    drawn = Spot.new(at, 0.01, start.crust.sites, CpuGrain {}).id
+    expect start.pan_at(at) == start.flat.pans[drawn]
+
+    var world = copy start
+    world.call_shower(at, 0.01)
+    while world.flat.is_settled() and world.flat.now < start.flat.now + 59 { world.advance(0.05) }
+    expect world.flat.pans[drawn].is_wet()
+  }
 }
