@@ -1,7 +1,7 @@
 // The shape of one year's salt: where its ridges run, and how high each polygon lies.
 // Distances are in steps of the lattice, so a polygon is about 1.0 across.
 import math { tau }
-import shading { Vec2, direction, random, round, sqrt, vec2 }
+import shading { Vec2, direction, random, round, sin, sqrt, vec2 }
 import ./lattice { PolygonId, columns, id_at, polygon_count, rows }
 import ./pan { Floor, highest_floor }
 import ./relief
@@ -16,7 +16,7 @@ const most_stray: F32 = 0.37
 pub const size: Vec2 = vec2(80, 48)
 const margin: F32 = 1.5
 
-// Each polygon is the ground that's nearer to its site than to any other.
+// Each polygon is the ground that's nearer to its site than to any other, but for a little wobble.
 pub data Crust { sites: List<Vec2>, floors: List<Floor> }
 
 pub fn Crust.of_year(year: Int) -> Crust {
@@ -52,8 +52,16 @@ fn graded(heights: [F32]) -> List<Floor> {
   floors
 }
 
+// Moves a place a little, which keeps the ridges from looking ruled.
+fn wobbled(at: Vec2) -> Vec2 {
+  broad = vec2(at.dot(vec2(1.3, 3.9)), at.dot(vec2(4.3, -1.1))).map(sin)
+  fine = (vec2(at.dot(vec2(-5.1, 8.3)), at.dot(vec2(7.9, 5.7))) + broad * 2).map(sin)
+  at + broad * 0.025 + fine * 0.011
+}
+
 // The polygon that a point lies in. The shaders and the CPU both ask this, so they agree.
-pub fn polygon_at(sites: [Vec2], at: Vec2) -> PolygonId {
+pub fn polygon_at(sites: [Vec2], point: Vec2) -> PolygonId {
+  at = wobbled(point)
   middle_row = round((at.y + margin) / row_height).to_int_clamped(1, rows - 2)
   var nearest: PolygonId = 0, least: F32 = 1e30
   for down in -1..=1 {
@@ -73,7 +81,8 @@ pub fn polygon_at(sites: [Vec2], at: Vec2) -> PolygonId {
 pub data Ridge { distance: F32, toward: Vec2 }
 
 // The ridge that's nearest to a point in this polygon.
-pub fn nearest_ridge(sites: [Vec2], id: PolygonId, at: Vec2) -> Ridge {
+pub fn nearest_ridge(sites: [Vec2], id: PolygonId, point: Vec2) -> Ridge {
+  at = wobbled(point)
   var nearest = Ridge { distance: 9, toward: vec2(1, 0) }
   for other in lattice.neighbors(id) { nearest.consider(sites[id], sites[other], at) }
   for other in lattice.second_neighbors(id) { nearest.consider(sites[id], sites[other], at) }

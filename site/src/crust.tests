@@ -1,8 +1,9 @@
 test "the quick search finds the same polygon and ridge as a look at every site" {
   sites = Crust.of_year(each(1, 2, 1_000_000)).sites
   for k in 0..500 {
-    at = vec2(random(2 * k), random(2 * k + 1)) * size
-    id = polygon_at(sites, at)
+    point = vec2(random(2 * k), random(2 * k + 1)) * size
+    (at, id) = (wobbled(point), polygon_at(sites, point))
+    expect (at - point).length() < 0.06
     expect sites.min_by(site => (site - at).length()) == sites[id]
 
     distances = sites.filter(site => site != sites[id]).map(site => {
@@ -10,7 +11,7 @@ test "the quick search finds the same polygon and ridge as a look at every site"
         / (2 * (site - sites[id]).length())
     })
 
-    expect (nearest_ridge(sites, id, at).distance - (distances.min() else 9)).abs() < 0.001
+    expect (nearest_ridge(sites, id, point).distance - (distances.min() else 9)).abs() < 0.001
   }
 }
 

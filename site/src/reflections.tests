@@ -20,8 +20,11 @@ const slack: F32 = 0.01
 // Expects water to show the present sky, and a tile the sky that it dried under, through crystals.
 pub fn expect_reflections(visit: Visit, ids: [PolygonId]) {
   spots = ids.flat_map(id => clear_spots(visit, id))
+  sample = spread_over(spots, min(spots.size, 100))
   var telling = 0
-  for spot in spread_over(spots, min(spots.size, 100)) {
+  for k, spot in sample + spots.filter(other => not sample.has(other)) {
+    // It looks beyond the sample only where that has too little cloud in it.
+    if k >= sample.size and telling >= 10 { break }
     (pan, seen) = (visit.twin.flat.pans[spot.id], visit.color_at(spot.at))
     moment = pan.shows(visit.twin.flat.now) else panic("white salt reflects nothing")
     expect mismatch(seen, spot, moment, pan.is_wet()) <= tolerance

@@ -11,10 +11,8 @@ import ./sky { Sky }
 pub data Spot { at: Vec2, id: PolygonId, ridge: Ridge, grit: F32, blur: F32 }
 
 pub fn Spot.new(at: Vec2, blur: F32, sites: [Vec2], grain: any Grain) -> Spot {
-  // A little wobble keeps the ridges from looking ruled.
-  wobbled = at + (grain.noise_at(at * 0.17).rg() - 0.5) * 0.2
-  id = crust.polygon_at(sites, wobbled)
-  ridge = crust.nearest_ridge(sites, id, wobbled)
+  id = crust.polygon_at(sites, at)
+  ridge = crust.nearest_ridge(sites, id, at)
   grit = grain.noise_at(at.rotate(vec2(1.1, 0.6))).b - 0.5
   Spot { at, id, ridge, grit, blur }
 }
