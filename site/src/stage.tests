@@ -188,3 +188,18 @@ test "right beside a ridge, the caption names the tile that's drawn under the mo
     expect visit.tab.texts(css(".kept")) == caption
   }
 }
+
+test "the keys alone can find out when a tile dried, and rain on a corner of the flat" {
+  set_time_limit(6m)
+  var visit = Visit()
+  visit.wait_until(495, draws: false)
+  for key in ["+", "left", "up", "shift+left", "shift+up"] {
+    for _ in 0..30 { visit.tab.press(key) }
+  }
+
+  expect visit.tab.count(css(".kept")) == 1
+  visit.tab.press("r")
+  visit.wait_until(497, draws: false)
+  visit.tab.point_at(css("canvas"), 1.0, 1.0)
+  expect visit.tab.count(css(".kept")) == 0
+}
