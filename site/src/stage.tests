@@ -1,4 +1,4 @@
-import shading { vec2 }
+import shading { round, vec2 }
 import test_tabs { css, wait }
 import ./calendar
 import ./crust
@@ -202,4 +202,38 @@ test "the keys alone can find out when a tile dried, and rain on a corner of the
   visit.wait_until(497, draws: false)
   visit.tab.point_at(css("canvas"), 1.0, 1.0)
   expect visit.tab.count(css(".kept")) == 0
+}
+
+// Shift and an arrow move the keys' aim by a fortieth of the window. It starts from the middle
+// whenever the mouse has been used.
+fn aim_keys(visit: Visit, at: Vec2<F32>) {
+  way = ((at - visit.corner) / crust.size * visit.zoom * 40 - 20).map(round)
+  for (steps, key) in [(way.x, "right"), (-way.x, "left"), (way.y, "down"), (-way.y, "up")] {
+    for _ in 0..steps.to_int_clamped(0, 40) { visit.tab.press("shift+{key}") }
+  }
+}
+
+test "in every corner, the keys date the same tiles and call the same showers as the mouse" {
+  set_time_limit(12m)
+  var visit = Visit()
+  visit.wait_until(495, draws: false)
+  for _ in 0..10 { visit.tab.press("+") }
+  for _ in 0..30 { visit.tab.press("up") }
+  visit.zoom = 6
+  for (key, corner) in [
+    ("left", vec2(0, 0)), ("down", vec2(0, 1)), ("right", vec2(1, 1)), ("up", vec2(1, 0)),
+  ] {
+    for _ in 0..50 { visit.tab.press(key) }
+    visit.corner = corner * crust.size * 5 / 6
+    for id in spread_over(visit.polygons(_ => true), 2) {
+      site = visit.twin.crust.sites[id]
+      aim_keys(visit, site)
+      visit.tab.press("r")
+      visit.twin.call_shower(site, visit.shower_radius())
+      visit.wait_until(visit.twin.flat.now / 20 + 14, draws: false)
+      caption = visit.tab.texts(css(".kept"))
+      expect_caption(visit, id)
+      expect visit.tab.texts(css(".kept")) == caption
+    }
+  }
 }
