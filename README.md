@@ -11,6 +11,7 @@ The Uyuni salt flat from above, drawn in the browser by WebGPU. Rain fills the l
 | Look closer, which also makes showers finer | The wheel, a pinch, or +, - and 0 |
 | Move about | Two fingers, a drag with Shift or the right button, or the arrows |
 | Learn when a tile dried | Rest the mouse on it |
+| Point without a mouse | Shift and the arrows move a ring. R rains there, and its tile tells when it dried. The mouse puts it away |
 
 A hint says "A shower on dry salt now will dry under the sunset." It shows only in the first year, once the drying has begun, from 17:00 until 17:36, and only when the season's water has left more than half of the polygons dry. Water from called showers doesn't count. That makes two dusks, 402 and 525 seconds in.
 

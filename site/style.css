@@ -7,6 +7,11 @@
 html, body { margin: 0; height: 100%; overflow: hidden; background: #f2f1f0; }
 canvas { position: fixed; inset: 0; width: 100%; height: 100%; touch-action: none; cursor: crosshair; }
 
+.ring {
+  position: fixed; width: 1.25rem; height: 1.25rem; translate: -50% -50%; pointer-events: none;
+  border: 2px solid var(--apricot); border-radius: 50%; outline: 2px solid var(--glass);
+}
+
 .controls, .notice {
   position: fixed; left: 50%; translate: -50%; width: max-content; max-width: calc(100vw - 1.5rem);
   color: white; background: var(--glass); border-radius: 1rem; user-select: none;

@@ -68,7 +68,7 @@ view Page() {
   >
     <canvas
       role="img"
-      aria-label="The Uyuni salt flat, seen from above. Pools reflect the sky, and dry into a mosaic of it. Press anywhere, or press R, to call a shower. The arrow keys, + and - move the view."
+      aria-label="The Uyuni salt flat, seen from above. Pools reflect the sky, and dry into a mosaic of it. Press anywhere, or press R, to call a shower. The arrow keys, + and - move the view. Shift and the arrow keys move a ring, which aims R and tells when its tile dried."
       on.mount={@screen = element}
       on.pointerdown={hand.press(event)}
       on.pointermove={
@@ -90,6 +90,9 @@ view Page() {
     if @has_gpu == false {
       <p class="notice">"This page needs WebGPU."</p>
     } else {
+      if hand.ring is some(shares) {
+        <div class="ring" style.left="{shares.x * 100.0}%" style.top="{shares.y * 100.0}%"></div>
+      }
       <Captions/>
       <Controls/>
     }

@@ -8,7 +8,7 @@ const greeting_ticks = 20 * ticks_per_second
 
 pub view Captions() {
   live now = stage.world.flat.now
-  live kept = hand.hovering.map(
+  live kept = hand.pointed_at.map(
     at => stage.world.pan_at(stage.camera.place_under(at.x, at.y)).moment_kept()
   ) else none
 

@@ -12,11 +12,16 @@ const commands: List<Command<Wish>> = [
   Command { id: Wish.pace(:paused), label: "Pause", keys: "p" },
   Command { id: Wish.pace(:hurried), label: "Hurry", keys: "h" },
   Command { id: Wish.pace(:to_dusk), label: "To dusk", keys: "d" },
-  Command { id: Wish.shower, label: "Rain on the middle", keys: "r" },
+  Command { id: Wish.shower, label: "Rain", keys: "r" },
 ]
 
 // A held finger waits this long before it rains, in case it's the first of a pinch.
 const pinch_seconds = 0.2
+
+// At the closest zoom, this share of the window is about a third of a polygon.
+const ring_step = 0.025
+
+const middle: Vec2<F64> = vec2(0.5, 0.5)
 
 // A pointer that's calling rain. It's now `at` one point of the window, and has rained as far as
 // `from`.
@@ -28,7 +33,13 @@ var brush: Brush? = none
 var is_shower_key_down = false
 
 // Where the mouse is, while it's over the picture.
-pub var hovering: Vec2<F64>? = none
+var hovering: Vec2<F64>? = none
+
+// The ring that the keys aim with, in shares of the window. Using a pointer puts it away.
+pub var ring: Vec2<F64>? = none
+
+// The point of the window that the ring or the mouse rests on.
+pub live pointed_at = if @ring is some(shares) { some(in_window(shares)) } else { @hovering }
 
 // A button or a key that's let go in another tab or window may never be reported.
 task let_go_on_leaving {
@@ -42,6 +53,7 @@ task let_go_on_leaving {
 
 pub fn press(event: PointerEvent) {
   @pointers.press(event)
+  @ring = none
   @brush = none
   if @pointers.count() == 1 and event.button == 0 and not event.shift {
     at = vec2(event.x, event.y)
@@ -50,6 +62,7 @@ pub fn press(event: PointerEvent) {
 }
 
 pub fn move(event: PointerEvent) {
+  @ring = none
   if not event.touch { @hovering = vec2(event.x, event.y) }
   motion = @pointers.move(event) else return
   if edit @brush is some(held) { held.at = vec2(event.x, event.y) } else { stage.look(motion) }
@@ -67,10 +80,12 @@ pub fn hold(seconds: F64) {
 // The point of the window on which a shower is being held.
 pub fn held_shower() -> Vec2<F64>? {
   if @brush is some(held) and held.is_raining { return held.at }
-  if @is_shower_key_down { middle() } else { none }
+  if @is_shower_key_down { in_window(@ring else middle) } else { none }
 }
 
-fn middle() -> Vec2<F64> { vec2(stage.camera.width, stage.camera.height) / 2.0 }
+fn in_window(shares: Vec2<F64>) -> Vec2<F64> {
+  shares * vec2(stage.camera.width, stage.camera.height)
+}
 
 pub fn lift(event: PointerEvent) {
   @pointers.lift(event)
@@ -97,16 +112,32 @@ fn rain_along_brush() {
 
 pub fn turn_wheel(event: PointerEvent) { stage.look(gestures.wheel(event, always_zooms: true)) }
 
+table arrow(key: Str) -> Vec2<F64>? {
+  "ArrowLeft"  => vec2(-1.0, 0.0)
+  "ArrowRight" => vec2(1.0, 0.0)
+  "ArrowUp"    => vec2(0.0, -1.0)
+  "ArrowDown"  => vec2(0.0, 1.0)
+  else         => none
+}
+
 pub fn press_key(event: KeyEvent) {
+  if event.shift and arrow(event.key) is some(way) {
+    @ring = ((@ring else middle) + way * ring_step).map(share => share.clamp(0.0, 1.0))
+    return
+  }
+
   (width, height) = (stage.camera.width, stage.camera.height)
 
   // The bar's buttons have no use for the view's keys, so those count wherever the focus is.
   on_picture = KeyEvent { ..event, target_is_self: true }
-  match @listener.press(event, commands) {
+
+  // Shift may still be down from aiming.
+  match @listener.press(KeyEvent { ..event, shift: false }, commands) {
     some(:pace(pace)) => if not event.repeat { stage.toggle(pace) }
     some(:shower) => {
       @is_shower_key_down = true
-      stage.call_shower(middle().x, middle().y)
+      at = in_window(@ring else middle)
+      stage.call_shower(at.x, at.y)
     }
     none => if gestures.key(on_picture, width, height) is some(motion) { stage.look(motion) }
   }

@@ -237,3 +237,19 @@ test "in every corner, the keys date the same tiles and call the same showers as
     }
   }
 }
+
+test "a ring shows where the keys aim, stays in the window, and goes when the mouse moves" {
+  set_time_limit(3m)
+  tab = Visit().tab
+  expect tab.count(css(".ring")) == 0
+  for _ in 0..25 { tab.press("shift+right") }
+  for _ in 0..5 { tab.press("shift+up") }
+  ring = tab.bounding_box(css(".ring"))
+  expect ((ring.x + ring.width / 2.0).round(), (ring.y + ring.height / 2.0).round())
+    == (640.0, 144.0)
+
+  tab.press("shift+r")
+  expect not tab.is_visible("The Salt Keeps the Sky")
+  tab.point_at(css("canvas"), 100.0, 100.0)
+  expect tab.count(css(".ring")) == 0
+}
