@@ -39,11 +39,11 @@ The water is kept in whole numbers, in site/src/flat.stet, and no other module c
 
 These are **only tested** too:
 
-- **All standing water reflects one sky, and a tile keeps the very clouds or stars that it dried under.** Tests work out the sky on the CPU, and compare samples of the picture's pixels with it, to within 2 in 255 and a hundredth of a polygon: in separate pools, in showers' puddles, and in tiles of two years. They share the sky's own formulas, and leave out pixels near a ridge, a bird or a ripple. Another compares tiles with their water in its last instant.
+- **All standing water reflects one sky, and a tile keeps the very clouds or stars that it dried under.** Tests work out the sky on the CPU, and compare samples of the picture's pixels with it, to within 2 in 255 and a hundredth of a polygon: in separate pools, in showers' puddles, and in tiles of two years. They share the sky's own formulas, and leave out pixels near a ridge, a bird or a ripple, or behind a falling drop. Another compares tiles with their water in its last instant.
 - Other tests of pixels find white salt, pools in the low ground, no seam across the flood, clouds, a rainbow, sunset, stars, rain, ripples, and flamingos with their reflections. They also find that tiles' middles are exactly the same at noon and at midnight. The ridges, and the shadows of ridges and birds, belong to the present.
 - Showers that are called at the same ticks give the same mosaic at every pace, and with long, short or uneven frames. So does a shower that's held still between the same ticks, with the mouse or with R.
 - A shower falls within its radius, and most where it's pointed. After a pinch or a pan, the picture, the caption and showers all follow the view.
-- Years 145, 4,321 and 1,000,000 have their flood, flamingos and mosaic, and the sky moves as finely after a million years as at first. Only the first two years are ever drawn in a test.
+- Years 145, 4,321 and 1,000,000 have their flood, flamingos and mosaic, and the sky moves as finely after a million years as at first. No year after the fifth is drawn in a test.
 
 Whatever indexes, ranges and sums the compiler can't prove safe are **checked at run time**.
 

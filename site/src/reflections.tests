@@ -1,11 +1,13 @@
 // Helpers that compare the picture's pixels with the sky itself, as the CPU works it out. They use
 // nothing of pane.stet or picture.stet, which choose what each polygon reflects.
-import shading { Vec2, floor, vec2 }
+import shading { Camera2d, Vec2, floor, vec2 }
 import test_tabs { TestColor }
 import ./calendar { Tick }
+import ./crust
 import ./crystals
 import ./grain { CpuGrain }
 import ./lattice { PolygonId }
+import ./ripples { Ripple }
 import ./salt { Spot }
 import ./sky { Sky }
 import ./visit { Visit, spread_over }
@@ -66,7 +68,17 @@ fn clear_spots(visit: Visit, id: PolygonId) -> List<Spot> {
 
   spots.filter(
     spot => spot.id == id and spot.ridge.distance > 0.33 and is_undisturbed(world, spot.at)
+      and not is_behind_rain(visit, spot.at)
   )
+}
+
+// A drop that's still falling is drawn several polygons from where it will land.
+fn is_behind_rain(visit: Visit, at: Vec2) -> Bool {
+  view = Camera2d { top_left: visit.corner, size: crust.size / visit.zoom }
+  visit.twin.weather.drops.any(drop => {
+    streak = Ripple.of(drop, visit.twin.time()).streak(view)
+    [streak.across, streak.down].all(half => (at - streak.center).dot(half).abs() < half.length_squared())
+  })
 }
 
 pub fn is_undisturbed(world: World, at: Vec2) -> Bool {

@@ -107,7 +107,9 @@ test "once the view has moved, a finer shower lands under the pointer, or for R 
 test "last year's tiles keep their sky and their date, and the next mosaic has the new ridges" {
   set_time_limit(12m)
   var visit = Visit()
-  for (second, year) in [(640, 1), (1102, 2)] {
+
+  // The clouds come round at 2,500 seconds.
+  for (second, year) in [(640, 1), (1102, 2), (2440, 4), (2902, 5)] {
     visit.wait_until(second)
     tiles = visit.polygons(pan => pan.moment_kept() is some(tick) and calendar.year(tick) == year)
     expect_reflections(visit, tiles)
