@@ -6,7 +6,7 @@ The Uyuni salt flat from above, drawn in the browser by WebGPU. Rain fills the l
 
 | To | Do this |
 |-|-|
-| Call a shower, and give a spot another chance | Press or drag, or R for the middle. Hold, and it overflows downhill. It also puts up any flamingos |
+| Call a shower, and give a spot another chance | Press or drag, or R for the middle. Hold, and it overflows downhill. It also puts up any flamingos that find somewhere else to land |
 | Pause, hurry, or run on to the next dusk | The buttons, or P, H and D |
 | Look closer, which also makes showers finer | The wheel, a pinch, or +, - and 0 |
 | Move about | Two fingers, a drag with Shift or the right button, or the arrows |
@@ -29,25 +29,28 @@ The water is kept in whole numbers, in site/src/flat.stet, and no other module c
 | **Water fills the low ground.** Every polygon below the water table is always filled at least up to it, and time alone raises no water above it | That each year's ground has hollows |
 | **A puddle sinks a millimeter a second,** whatever stands elsewhere, until it meets its floor or the water table. Left alone above the water table, it dries on the very tick that its depth gives | Rain and runoff change its depth, so when a shower's tiles dry is only tested |
 | **Water settles.** Once the showers stop, the limit on their water's height falls at every tick until it meets the water table. Then all the water is level, no dry polygon lies as low as a wet one, and time alone keeps it so | That a shower does stop |
-| **Runoff neither makes nor loses water, and never lifts it.** No more water stands above any height than before. A polygon that gains is left below an overfull neighbor, and one that loses keeps what its ridges hold | That the lattice's neighbors lie side by side in the picture |
+| **Runoff neither makes nor loses water, and never lifts it.** No more water stands above any height than before. A polygon that gains is left below an overfull neighbor, and one that loses keeps what its ridges hold | That the lattice's neighbors lie near each other in the picture. About one pair in forty shares no ridge, so runoff can cross the corner of a dry tile |
 | **Runoff does run.** If any polygon's water stands 1.2 mm above both its ridges and a neighbor, some water ends lower. Otherwise none moves | That every such polygon spills, how much, into which neighbor, and that the world calls for runoff |
 | **The ridges move only while the whole flat is under water,** so no mosaic is broken up. The water always lies on the heights that go with the drawn ridges | That they move 215 seconds into each year, and to a new shape |
 | **Until a shower is called, each tile holds a tick at which the water table fell to its floor,** at any pace and with any length of frame | That frames lose no time, and the mosaic after showers |
-| **No flamingo stands on dry salt** | That any come, land or leave |
+| **No flamingo stands on dry salt** | That any come, land or leave, and that the polygon found under one is the one that's drawn there |
 | **The hint never shows while the season's water covers half of the polygons or more** | That it does show at those two dusks, and that the page follows its rule |
 | **No shower makes the hint come or go.** It depends only on the time and the heights of the ground | That taps all over the picture while it shows mostly dry by 19:30 |
+| **The window is measured before any shower is called or the view is moved,** even before the first frame. This trusts the page's runtime | That the measure is right, and that the shower lands under the pointer |
 
 These are **only tested** too:
 
 - **All standing water reflects one sky, and a tile keeps the very clouds or stars that it dried under.** Tests work out the sky on the CPU, and compare samples of the picture's pixels with it, to within 2 in 255 and a hundredth of a polygon: in separate pools, in showers' puddles, and in tiles of two years. They share the sky's own formulas, and leave out pixels near a ridge, a bird or a ripple, or behind a falling drop. Another compares tiles with their water in its last instant.
 - Other tests of pixels find white salt, pools in the low ground, no seam across the flood, clouds, a rainbow, sunset, stars, rain, ripples, and flamingos with their reflections. They also find that tiles' middles are exactly the same at noon and at midnight. The ridges, and the shadows of ridges and birds, belong to the present.
 - Showers that are called at the same ticks give the same mosaic at every pace, and with long, short or uneven frames. So does a shower that's held still between the same ticks, with the mouse or with R.
+- The picture, the caption and a shower agree on which polygon a place is in, right up to its ridges. The keys date and rain on the same tiles as the mouse.
+- A held key changes the pace once. Leaving the tab lets go of any shower or drag.
 - A shower falls within its radius, and most where it's pointed. After a pinch or a pan, the picture, the caption and showers all follow the view.
 - Years 145, 4,321 and 1,000,000 have their flood, flamingos and mosaic, and the sky moves as finely after a million years as at first. No year after the fifth is drawn in a test.
 
 Whatever indexes, ranges and sums the compiler can't prove safe are **checked at run time**.
 
-The crystals' shapes, the meteors, the Milky Way and the birds' poses have only been looked at. A drag with the right button isn't tested, since a test's tab can't make one. It has been run only on Chromium's software GPU, so its frame rate on a real one isn't known.
+The crystals' shapes, the meteors, the Milky Way and the birds' poses have only been looked at. A drag with the right button has only been tried in Chromium, since a test's tab can't make one. The page has been run only on Chromium's software GPU, so its frame rate on a real one isn't known.
 
 ## Choices
 
