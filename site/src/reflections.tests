@@ -67,7 +67,9 @@ fn clear_spots(visit: Visit, id: PolygonId) -> List<Spot> {
   })
 
   spots.filter(
-    spot => spot.id == id and spot.ridge.distance > 0.33 and is_undisturbed(world, spot.at)
+    spot => spot.id == id
+      and spot.ridge.distance > 0.33
+      and is_undisturbed(world, spot.at)
       and not is_behind_rain(visit, spot.at)
   )
 }
@@ -77,7 +79,9 @@ fn is_behind_rain(visit: Visit, at: Vec2) -> Bool {
   view = Camera2d { top_left: visit.corner, size: crust.size / visit.zoom }
   visit.twin.weather.drops.any(drop => {
     streak = Ripple.of(drop, visit.twin.time()).streak(view)
-    [streak.across, streak.down].all(half => (at - streak.center).dot(half).abs() < half.length_squared())
+    [streak.across, streak.down].all(
+      half => (at - streak.center).dot(half).abs() < half.length_squared()
+    )
   })
 }
 
