@@ -12,10 +12,28 @@ The Uyuni salt flat from above, drawn in the browser by WebGPU. Rain fills the l
 | Move about | Two fingers, a drag with Shift or the right button, or the arrows |
 | Learn when a tile dried | Rest the mouse on it |
 | Point without a mouse | Shift and the arrows move a ring. R rains there, and its tile tells when it dried. The mouse puts it away |
+| Keep the flat as it is now | Keep, or K |
+| Look at what's been kept | Album, or A |
 
 A hint says "A shower on dry salt now will dry under the sunset." It shows only in the first year, once the drying has begun, from 17:00 until 17:36, and only when the season's water has left more than half of the polygons dry. Water from called showers doesn't count. That makes two dusks, 402 and 525 seconds in.
 
 A shower on the season's water doesn't make that spot dry any sooner. And even on dry salt, a deep polygon that gathers its neighbors' runoff, or a held shower, can dry after the sunset.
+
+## The album
+
+A leaf is the whole flat at one instant, with that instant's ridges. Tiles keep their moments, white salt stays white, and a polygon under water becomes a tile of that instant's sky.
+
+- **Keeping.** Keep adds a leaf titled as the bar reads, like "Year 1 · 12:24". Each year silently adds one titled like "Year 1", as the bar turns to the next. A leaf with the same ridges and tiles as one in the album isn't added, and Keep then makes that one count as kept by hand.
+- **Room.** The album holds 24 leaves. To make room, the oldest that wasn't kept by hand goes. If there's none, nothing is added.
+- **Looking.** Album opens the newest leaf, zoomed out and lit as at noon. Previous and Next, or [ and ], turn the leaves and keep the view. Zooming, moving and pointing work as on the flat, but a plain drag moves the view too, and a finger's tap dates its tile. Time stands still, and nothing calls rain. Back, A or Escape returns to the same moment, pace and view.
+- **Save picture** downloads the whole leaf as a PNG of 1920 by 1152. **Remove** asks first, and then shows the next leaf, else the previous one, else the flat.
+- **Lasting.** The album outlasts a reload, and the browser's tabs share it. A leaf that the browser won't store is in the album for this visit only. A stored leaf that can't be read is left out.
+
+These must always hold:
+
+- A leaf holds exactly the ridges and moments that the flat had when it was kept, whatever follows.
+- Using the album never changes the flat.
+- A stored leaf that was kept by hand goes only when the viewer removes it.
 
 ## Its rules
 
@@ -58,7 +76,7 @@ The crystals' shapes, the meteors, the Milky Way and the birds' poses have only 
 - The hint counts every polygon of the flat, in sight or not, so the window's shape and the zoom don't change it.
 - The clock lingers at twilight, so that dusk and dawn get their share of the mosaic.
 - The ground is seen from straight above, but the flamingos lean up the picture, so that their legs and reflections show.
-- Every visit begins with the same first year, and nothing is saved.
+- Every visit begins with the same first year. Only the album is saved.
 
 ## The code
 
