@@ -24,6 +24,11 @@ pub type Level = Int where 0 <= it <= flood_level
 // The first year is 1.
 pub fn year(tick: Tick) -> Int { tick / ticks_per_year + 1 }
 
+// The year whose ridges the flat has. It takes the next year's under each flood.
+pub fn ridges_year(tick: Tick) -> Int {
+  year(tick) + (if tick % ticks_per_year < ridges_shift { 0 } else { 1 })
+}
+
 pub fn seconds_since(tick: Tick, time: F64) -> F32 {
   F32((time - F64(tick)) / F64(ticks_per_second))
 }
@@ -106,3 +111,6 @@ pub fn clock(tick: Tick) -> Text {
   minutes = (hour(F64(tick)) * 60.0).round().to_int_clamped(0, minutes_per_day) % minutes_per_day
   "{(minutes / 60).zero_pad(2)}:{(minutes % 60).zero_pad(2)}"
 }
+
+// As the bar reads, such as "Year 1 · 18:05".
+pub fn date(tick: Tick) -> Text { "Year {year(tick)} · {clock(tick)}" }

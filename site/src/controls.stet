@@ -20,7 +20,7 @@ pub view Controls() {
       <h2>
         if @now < calendar.rains_start { "White salt" } else { {title(calendar.season(@now))} }
       </h2>
-      <p>"Year {calendar.year(@now)} · {calendar.clock(@now)}"</p>
+      <p>{calendar.date(@now)}</p>
     </div>
     <PaceButton pace={:paused} icon={icons.pause} label="Pause" keys="P"/>
     <PaceButton pace={:hurried} icon={icons.fast_forward} label="Hurry" keys="H"/>

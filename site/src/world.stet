@@ -1,26 +1,30 @@
 // Everything that happens on the flat. It's all kept on the CPU, and picture.stet draws it.
 import shading { Vec2 }
-import ./calendar { Tick, ticks_per_second, water_table }
+import ./calendar { Tick, ticks_per_second, ticks_per_year, water_table }
 import ./crust { Crust }
 import ./flat { Flat, keeps_its_moment, soak_per_tick }
 import ./flock { Flock, Pools }
 import ./lattice { polygon_count }
+import ./leaf { Leaf, Occasion }
 import ./pan { Pan }
 import ./weather { Weather }
 
 pub data Shower { at: Vec2, radius: F32 }
 
+// `last_year` is the flat as it was when this year began, which may be partway through a frame.
 // `spare` is the part of a tick that has passed since the flat's last one.
 pub type World {
   pub readonly crust: Crust,
   pub readonly flat: Flat,
   pub readonly weather: Weather,
   pub readonly flock: Flock,
+  pub readonly last_year: Leaf? = none,
   spare: F64 = 0.0,
 }
   // The water lies on the ground whose ridges are drawn.
   claim @crust.sites.size == polygon_count and @crust.floors.size == polygon_count
   claim every id, pan in @flat.pans { pan.floor == @crust.floors[id] }
+  claim identical(@crust, Crust.of_year(calendar.ridges_year(@flat.now)))
 
 pub fn World.new() -> World {
   claim every pan in result.flat.pans { pan.shows(result.flat.now) is none }
@@ -34,6 +38,12 @@ pub fn World.new() -> World {
 pub fn World.time(self) -> F64 { F64(@flat.now) + @spare }
 
 pub fn World.pan_at(self, at: Vec2) -> Pan { @flat.pans[crust.polygon_at(@crust.sites, at)] }
+
+pub fn World.leaf(self, occasion: Occasion) -> Leaf {
+  claim result.holds(@flat) and identical(result.crust(), @crust)
+
+  Leaf.of(@flat, occasion)
+}
 
 pub fn World.call_shower(edit self, at: Vec2, radius: F32) {
   // Its drops fall only as time passes.
@@ -50,6 +60,11 @@ pub fn World.advance(edit self, seconds: F64, held: Shower? = none) {
   claim @flat.now >= old @flat.now
   claim keeps_its_tiles(old self, self)
   claim if old @strands_no_bird() { @strands_no_bird() }
+
+  // However long the frame, a year's leaf is of the very tick at which the next year began.
+  claim if calendar.year(@flat.now) > calendar.year(old @flat.now) {
+    @last_year is some(leaf) and leaf.instant == @flat.now - @flat.now % ticks_per_year
+  }
 
   // Until a shower is called, no pace and no length of frame can change what a tile holds.
   claim if old @is_untouched() and held is none { @is_untouched() }
@@ -117,6 +132,12 @@ fn World.tick(edit self) {
   claim identical(@crust, old @crust)
     or every id, pan in old @flat.pans { pan.is_wet() and @flat.pans[id].is_wet() }
 
+  claim if @flat.now % ticks_per_year == 0 {
+    @last_year is some(leaf) and leaf.holds(@flat) and leaf.occasion == :years_end
+  } else {
+    identical(@last_year, old @last_year)
+  }
+
   @flat.tick()
   @weather.tick(edit @flat, @crust.sites)
   if not @flat.is_settled() { @flat.run_off() }
@@ -125,4 +146,6 @@ fn World.tick(edit self) {
     @crust = Crust.of_year(calendar.year(@flat.now) + 1)
     @flat.shift_ridges(@crust.floors)
   }
+
+  if @flat.now % ticks_per_year == 0 { @last_year = @leaf(:years_end) }
 }
