@@ -52,3 +52,10 @@ test "leaves look alike only if they have the same ridges and tiles, whatever th
   world.advance(4.0)
   expect not world.leaf(:keep).looks_like(noon)
 }
+
+// A leaf that's white but for one tile. Those with the same number look alike.
+pub fn numbered(number: Size, occasion: Occasion) -> Leaf {
+  var tiles = List.filled(polygon_count, Tile.white)
+  tiles[0] = :dried(number)
+  Leaf { instant: ticks_per_year, occasion, tiles }
+}
