@@ -29,3 +29,9 @@ canvas { position: fixed; inset: 0; width: 100%; height: 100%; touch-action: non
 .date h2 { margin: 0; font: italic 1.05rem/1.3 var(--font-heading); }
 .date p { margin: 0; font-size: 0.78rem; font-variant-numeric: tabular-nums; opacity: 0.8; }
 .year { position: absolute; left: 0; bottom: 0; height: 3px; background: var(--apricot); }
+
+.toasts { --toasts-inset: auto 0.75rem 7.5rem auto; }
+
+@media (width < 56rem) {
+  .controls button span { display: none; }
+}

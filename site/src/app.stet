@@ -2,6 +2,7 @@
 import browser
 import gpu
 import graphics
+import widgets/toasts { ToastList }
 import widgets/tooltips { Tooltips }
 import ./captions { Captions }
 import ./controls { Controls }
@@ -96,6 +97,7 @@ view Page() {
       <Captions/>
       <Controls/>
     }
+    <ToastList/>
     <Tooltips/>
   </main>
 }

@@ -1,4 +1,4 @@
-// The bar along the bottom, which tells the time and changes its pace.
+// The bar along the bottom, which tells the time, changes its pace, and keeps leaves.
 import icons { Icon }
 import ./calendar { Season }
 import ./pace { Pace }
@@ -25,19 +25,23 @@ pub view Controls() {
     <PaceButton pace={:paused} icon={icons.pause} label="Pause" keys="P"/>
     <PaceButton pace={:hurried} icon={icons.fast_forward} label="Hurry" keys="H"/>
     <PaceButton pace={:to_dusk} icon={icons.sunset} label="To dusk" keys="D"/>
+    <BarButton icon={icons.bookmark_plus} label="Keep" keys="K" on.click={stage.keep()}/>
     <div class="year" style.width="{@percent_of_year}%"></div>
   </section>
 }
 
 view PaceButton(pace: Pace, icon: icons.Drawing, label: Str, keys: Str) {
-  <button
-    class="ghost"
-    aria-label={label}
+  <BarButton
+    icon={icon}
+    label={label}
+    keys={keys}
     aria-pressed={stage.pace == pace}
-    data-tip={label}
-    data-tip-keys={keys}
     on.click={stage.toggle(pace)}
-  >
-    <Icon name={icon}/><span class="wide-only">{label}</span>
+  />
+}
+
+view BarButton(icon: icons.Drawing, label: Str, keys: Str? = none, ...button) {
+  <button class="ghost" aria-label={label} data-tip={label} data-tip-keys={keys} ...>
+    <Icon name={icon}/><span>{label}</span>
   </button>
 }

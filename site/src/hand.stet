@@ -6,13 +6,14 @@ import widgets/shortcuts { Command }
 import ./pace { Pace }
 import ./stage
 
-type Wish = pace(Pace) | shower
+type Wish = pace(Pace) | shower | keep
 
 const commands: List<Command<Wish>> = [
   Command { id: Wish.pace(:paused), label: "Pause", keys: "p" },
   Command { id: Wish.pace(:hurried), label: "Hurry", keys: "h" },
   Command { id: Wish.pace(:to_dusk), label: "To dusk", keys: "d" },
   Command { id: Wish.shower, label: "Rain", keys: "r" },
+  Command { id: Wish.keep, label: "Keep", keys: "k" },
 ]
 
 // A held finger waits this long before it rains, in case it's the first of a pinch.
@@ -139,6 +140,7 @@ pub fn press_key(event: KeyEvent) {
       at = in_window(@ring else middle)
       stage.call_shower(at.x, at.y)
     }
+    some(:keep) => if not event.repeat { stage.keep() }
     none => if gestures.key(on_picture, width, height) is some(motion) { stage.look(motion) }
   }
 }

@@ -1,8 +1,10 @@
 // The page's state: the world, and how the viewer is watching it.
 import vectors { Vec2 }
 import extra/gestures { Motion }
+import ./calendar
 import ./camera { Camera }
 import ./pace { Pace }
+import ./shelf
 import ./world { Shower, World }
 
 pub var world = World()
@@ -13,8 +15,14 @@ pub var has_called_shower = false
 // `held` is the point of the window, if any, on which the viewer is holding a shower.
 pub fn advance(seconds: F64, held: Vec2<F64>?) {
   shower = held.map(at => shower_under(at.x, at.y))
+  year = calendar.year(@world.flat.now)
   @pace.run(edit @world, seconds, held: shower)
+  if calendar.year(@world.flat.now) > year {
+    shelf.add(@world.last_year else panic("a year has ended"))
+  }
 }
+
+pub fn keep() { shelf.add(@world.leaf(:keep)) }
 
 // Choosing the pace that's already on goes back to the natural one.
 pub fn toggle(chosen: Pace) {

@@ -123,3 +123,8 @@ pub fn Visit.rough_pixels(self, start: Vec2) -> Int {
   colors = @row(start, 49)
   List.filled_by(48, k => difference(colors[k], colors[k + 1])).count(step => step >= 14)
 }
+
+// What the page has said in the last few seconds.
+pub fn Visit.messages(self) -> List<Text> {
+  @tab.texts(css(".toast")).map(text => text.replace(" ×", ""))
+}
