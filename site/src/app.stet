@@ -4,8 +4,9 @@ import gpu
 import graphics
 import widgets/toasts { ToastList }
 import widgets/tooltips { Tooltips }
+import ./browsing
 import ./captions { Captions }
-import ./controls { Controls }
+import ./controls { AlbumControls, Controls }
 import ./grain
 import ./hand
 import ./picture
@@ -54,7 +55,11 @@ task play {
     measure()
     hand.hold(seconds)
     stage.advance(seconds, hand.held_shower())
-    picture.draw(canvas, stage.world, stage.camera.view(), noise)
+    if stage.opened is some(entry) {
+      picture.draw_leaf(canvas, entry.leaf, browsing.sites, stage.camera.view(), noise)
+    } else {
+      picture.draw(canvas, stage.world, stage.camera.view(), noise)
+    }
   }
 }
 
@@ -94,8 +99,12 @@ view Page() {
       if hand.ring is some(shares) {
         <div class="ring" style.left="{shares.x * 100.0}%" style.top="{shares.y * 100.0}%"></div>
       }
-      <Captions/>
-      <Controls/>
+      if stage.opened is some(entry) {
+        <AlbumControls leaf={entry.leaf}/>
+      } else {
+        <Captions/>
+        <Controls/>
+      }
     }
     <ToastList/>
     <Tooltips/>

@@ -16,6 +16,12 @@ pub fn Camera.resize(edit self, width: F64, height: F64) {
   @follow(Motion { x: 0.0, y: 0.0 })  // This brings the view back inside the flat's edges.
 }
 
+pub fn Camera.zoomed_out(self) -> Camera {
+  var camera = Camera()
+  camera.resize(@width, @height)
+  camera
+}
+
 pub fn Camera.follow(edit self, motion: Motion) {
   (across, down) = @extents()
   @zoom.follow(motion, across, down, most_zoom)

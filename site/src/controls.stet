@@ -1,7 +1,11 @@
-// The bar along the bottom, which tells the time, changes its pace, and keeps leaves.
+// The bars along the bottom. The flat's tells the time and changes its pace, and the album's turns
+// the leaves.
 import icons { Icon }
+import ./browsing
 import ./calendar { Season }
+import ./leaf { Leaf }
 import ./pace { Pace }
+import ./shelf
 import ./stage
 
 table title(season: Season) -> Str {
@@ -26,7 +30,35 @@ pub view Controls() {
     <PaceButton pace={:hurried} icon={icons.fast_forward} label="Hurry" keys="H"/>
     <PaceButton pace={:to_dusk} icon={icons.sunset} label="To dusk" keys="D"/>
     <BarButton icon={icons.bookmark_plus} label="Keep" keys="K" on.click={stage.keep()}/>
+    <BarButton icon={icons.book_open} label="Album" keys="A" on.click={browsing.open()}/>
     <div class="year" style.width="{@percent_of_year}%"></div>
+  </section>
+}
+
+pub view AlbumControls(leaf: Leaf) {
+  live count = shelf.album.entries.size
+
+  <section class="controls" aria-label="The album">
+    <div class="date" aria-live="polite">
+      <h2>{leaf.title()}</h2>
+      <p>"{browsing.place + 1} of {@count}"</p>
+    </div>
+    // A button that's really disabled would drop the keyboard's focus at either end.
+    <BarButton
+      icon={icons.chevron_left}
+      label="Previous"
+      keys="["
+      aria-disabled={browsing.place == 0}
+      on.click={browsing.turn(-1)}
+    />
+    <BarButton
+      icon={icons.chevron_right}
+      label="Next"
+      keys="]"
+      aria-disabled={browsing.place == @count - 1}
+      on.click={browsing.turn(1)}
+    />
+    <BarButton icon={icons.x} label="Back" keys="A" on.click={browsing.close()}/>
   </section>
 }
 

@@ -3,17 +3,26 @@
 import vectors { Vec2, vec2 }
 import extra/gestures
 import widgets/shortcuts { Command }
+import ./browsing
 import ./pace { Pace }
 import ./stage
 
-type Wish = pace(Pace) | shower | keep
+type Wish = pace(Pace) | shower | keep | open_album | turn(leaves: Int) | close_album
 
-const commands: List<Command<Wish>> = [
+const flat_commands: List<Command<Wish>> = [
   Command { id: Wish.pace(:paused), label: "Pause", keys: "p" },
   Command { id: Wish.pace(:hurried), label: "Hurry", keys: "h" },
   Command { id: Wish.pace(:to_dusk), label: "To dusk", keys: "d" },
   Command { id: Wish.shower, label: "Rain", keys: "r" },
   Command { id: Wish.keep, label: "Keep", keys: "k" },
+  Command { id: Wish.open_album, label: "Album", keys: "a" },
+]
+
+const album_commands: List<Command<Wish>> = [
+  Command { id: Wish.turn(-1), label: "Previous", keys: "[" },
+  Command { id: Wish.turn(1), label: "Next", keys: "]" },
+  Command { id: Wish.close_album, label: "Back", keys: "a" },
+  Command { id: Wish.close_album, label: "Back", keys: "escape" },
 ]
 
 // A held finger waits this long before it rains, in case it's the first of a pinch.
@@ -46,10 +55,14 @@ pub live pointed_at = if @ring is some(shares) { some(in_window(shares)) } else 
 task let_go_on_leaving {
   loop {
     await Window.wait_for(["blur", "visibilitychange"])
-    @pointers = gestures.Pointers()
-    @brush = none
-    @is_shower_key_down = false
+    let_go()
   }
+}
+
+pub fn let_go() {
+  @pointers = gestures.Pointers()
+  @brush = none
+  @is_shower_key_down = false
 }
 
 pub fn press(event: PointerEvent) {
@@ -132,6 +145,8 @@ pub fn press_key(event: KeyEvent) {
   // The bar's buttons have no use for the view's keys, so those count wherever the focus is.
   on_picture = KeyEvent { ..event, target_is_self: true }
 
+  commands = if stage.shows_flat() { flat_commands } else { album_commands }
+
   // Shift may still be down from aiming.
   match @listener.press(KeyEvent { ..event, shift: false }, commands) {
     some(:pace(pace)) => if not event.repeat { stage.toggle(pace) }
@@ -141,6 +156,9 @@ pub fn press_key(event: KeyEvent) {
       stage.call_shower(at.x, at.y)
     }
     some(:keep) => if not event.repeat { stage.keep() }
+    some(:open_album) => if not event.repeat { browsing.open() }
+    some(:turn(leaves)) => browsing.turn(leaves)
+    some(:close_album) => if not event.repeat { browsing.close() }
     none => if gestures.key(on_picture, width, height) is some(motion) { stage.look(motion) }
   }
 }

@@ -4,6 +4,7 @@ import shading { Rgb, Rgba, Vec2, clamp, rgb, saturate, smoothstep }
 import ./calendar { Tick, seconds_since }
 import ./crystals
 import ./grain { Grain }
+import ./leaf { Tile }
 import ./pan { Pan }
 import ./salt { Spot }
 import ./sky { Sky }
@@ -36,6 +37,15 @@ pub fn Pane.new(pan: Pan, time: F64) -> Pane {
     spread: saturate(wet_seconds / spreading_seconds),
     gleam: saturate(min(dry_seconds * 5, 1 - dry_seconds * 0.7)),
   }
+}
+
+pub fn Pane.of_tile(tile: Tile) -> Pane {
+  // A leaf has no water, and each of its tiles is given the sky of its own moment.
+  claim result.spread == 0 and result.is_bare == (tile is :white)
+  claim if tile.moment() is some(tick) { identical(result.kept, Sky.at(F64(tick))) }
+
+  kept = Sky.at(F64(tile.moment() else 0))
+  Pane { kept, is_bare: tile is :white, depth: 0, spread: 0, gleam: 0 }
 }
 
 // What any water at a spot would show besides the sky: the ripples' `slope`, and the birds'

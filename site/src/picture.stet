@@ -2,7 +2,8 @@
 import browser
 import gpu { Buffer }
 import graphics { Frame, RenderPass, Texture }
-import shading { Camera2d, random, transparent, white }
+import shading { Camera2d, Vec2, random, transparent, white }
+import ./leaf { Leaf }
 import ./pane { Pane, Surface }
 import ./plumage
 import ./ripples { Ripple, streak_color }
@@ -32,22 +33,33 @@ pub fn draw(canvas: HTMLCanvasElement, world: World, view: Camera2d, grain: Text
   })
 
   frame.render_to_screen(white, (edit pass) => {
-    scene.draw_ground(edit pass, world, slopes, reflections, grain)
+    panes = world.flat.pans.map(pan => Pane.new(pan, world.time()))
+    scene.draw_ground(edit pass, world.crust.sites, panes, slopes, reflections, grain)
     scene.draw_strokes(edit pass, birds.flat_map(plumage.figure))
     scene.draw_rain(edit pass, rings)
+  })
+}
+
+// A leaf is only the ground, with no ripples or reflections on it.
+pub fn draw_leaf(canvas: HTMLCanvasElement, leaf: Leaf, sites: [Vec2], view: Camera2d, grain: Texture) {
+  var frame = Frame.new(canvas)
+  scene = Scene { view, blur: view.size.y / F32(frame.height), sky: Sky.clear_noon() }
+  nothing = frame.render_to_texture(1, 1, transparent, (edit _) => {})
+  frame.render_to_screen(white, (edit pass) => {
+    scene.draw_ground(edit pass, sites, leaf.tiles.map(Pane.of_tile), nothing, nothing, grain)
   })
 }
 
 fn Scene.draw_ground(
   self,
   edit pass: RenderPass,
-  world: World,
+  all_sites: [Vec2],
+  all_panes: [Pane],
   slopes: Texture,
   reflections: Texture,
   grain: Texture,
 ) {
-  sites = Buffer.of(world.crust.sites)
-  panes = Buffer.of(world.flat.pans.map(pan => Pane.new(pan, world.time())))
+  (sites, panes) = (Buffer.of(all_sites), Buffer.of(all_panes))
   pass.camera = @view
   pass.fill(pixel => {
     spot = Spot.new(pixel.position_2d(), @blur, sites.items(), grain)

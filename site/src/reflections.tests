@@ -20,7 +20,8 @@ const tolerance = 2
 const slack: F32 = 0.01
 
 // Expects water to show the present sky, and a tile the sky that it dried under, through crystals.
-pub fn expect_reflections(visit: Visit, ids: [PolygonId]) {
+// In a leaf, the twin's water is expected to have crystals too.
+pub fn expect_reflections(visit: Visit, ids: [PolygonId], is_leaf: Bool = false) {
   spots = ids.flat_map(id => clear_spots(visit, id))
   sample = spread_over(spots, min(spots.size, 100))
   var telling = 0
@@ -29,8 +30,9 @@ pub fn expect_reflections(visit: Visit, ids: [PolygonId]) {
     if k >= sample.size and telling >= 10 { break }
     (pan, seen) = (visit.twin.flat.pans[spot.id], visit.color_at(spot.at))
     moment = pan.shows(visit.twin.flat.now) else panic("white salt reflects nothing")
-    expect mismatch(seen, spot, moment, pan.is_wet()) <= tolerance
-    if mismatch(seen, spot, moment - 20, pan.is_wet()) > tolerance { telling += 1 }
+    is_water = pan.is_wet() and not is_leaf
+    expect mismatch(seen, spot, moment, is_water) <= tolerance
+    if mismatch(seen, spot, moment - 20, is_water) > tolerance { telling += 1 }
   }
 
   // Plain blue would match almost any moment. These pixels didn't match the second before.

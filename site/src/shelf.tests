@@ -17,4 +17,5 @@ test "Keep says what it did, once for each press, and a year's end says nothing"
   expect visit.messages().is_empty()
   tab.click("Keep")
   expect visit.messages() == ["Already in the album."]
+  expect visit.titles() == ["Year 1 · 17:05", "Year 1"]
 }

@@ -31,6 +31,11 @@ pub fn Sky.at(ticks: F64) -> Sky {
   Sky { hour, phase: daylight.phase(hour), drift, cloudiness, rainbow }
 }
 
+// What a leaf of the album is lit by. It has so little cloud that none shades the white salt.
+pub fn Sky.clear_noon() -> Sky {
+  Sky { hour: 12, phase: daylight.phase(12), drift: 0, cloudiness: -10, rainbow: 0 }
+}
+
 pub fn Sky.light(self) -> Light { Light.at(@phase) }
 
 // Where the sun is reflected. It rises on the right, and sets on the left.

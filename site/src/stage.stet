@@ -1,6 +1,7 @@
 // The page's state: the world, and how the viewer is watching it.
 import vectors { Vec2 }
 import extra/gestures { Motion }
+import ./album { Entry }
 import ./calendar
 import ./camera { Camera }
 import ./pace { Pace }
@@ -12,8 +13,28 @@ pub var pace = Pace.natural
 pub var camera = Camera()
 pub var has_called_shower = false
 
+// The leaf that's shown in place of the flat, and the flat's own view, which waits meanwhile.
+pub var opened: Entry? = none
+var flat_camera = Camera()
+
+pub fn shows_flat() -> Bool { @opened is none }
+
+// The first leaf is seen zoomed out, and turning to another keeps the view.
+pub fn show_leaf(entry: Entry) {
+  if shows_flat() { @flat_camera = replace(edit @camera, @camera.zoomed_out()) }
+  @opened = entry
+}
+
+pub fn show_flat() {
+  if shows_flat() { return }
+  @flat_camera.resize(@camera.width, @camera.height)
+  @camera = @flat_camera
+  @opened = none
+}
+
 // `held` is the point of the window, if any, on which the viewer is holding a shower.
 pub fn advance(seconds: F64, held: Vec2<F64>?) {
+  if not shows_flat() { return }
   shower = held.map(at => shower_under(at.x, at.y))
   year = calendar.year(@world.flat.now)
   @pace.run(edit @world, seconds, held: shower)
@@ -41,6 +62,7 @@ fn shower_under(x: F64, y: F64) -> Shower {
 // Calls a shower onto this point of the window. Rain can't fall while time is stopped, so this
 // starts it.
 pub fn call_shower(x: F64, y: F64) {
+  if not shows_flat() { return }
   shower = shower_under(x, y)
   @world.call_shower(shower.at, shower.radius)
   @has_called_shower = true

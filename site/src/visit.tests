@@ -128,3 +128,26 @@ pub fn Visit.rough_pixels(self, start: Vec2) -> Int {
 pub fn Visit.messages(self) -> List<Text> {
   @tab.texts(css(".toast")).map(text => text.replace(" ×", ""))
 }
+
+// The album's bar, such as "Year 1, 2 of 2", or else the flat's.
+pub fn Visit.bar(self) -> Text { @tab.texts(css(".date > *")).join(", ") }
+
+// Lets the page draw, where no time is to pass in the world.
+pub fn Visit.draw(self) {
+  @tab.set_gpu_drawing(true)
+  wait(500ms)
+  @tab.set_gpu_drawing(false)
+}
+
+// Opens the album, and turns back through it to give its titles, the oldest first.
+pub fn Visit.titles(self) -> List<Text> {
+  @tab.press("a")
+  var titles = @tab.texts(css(".date h2"))
+  while @tab.attribute("Previous", "aria-disabled") == "false" {
+    @tab.press("[")
+    titles = @tab.texts(css(".date h2")) + titles
+  }
+
+  @tab.press("a")
+  titles
+}
