@@ -30,7 +30,11 @@ canvas { position: fixed; inset: 0; width: 100%; height: 100%; touch-action: non
 .date p { margin: 0; font-size: 0.78rem; font-variant-numeric: tabular-nums; opacity: 0.8; }
 .year { position: absolute; left: 0; bottom: 0; height: 3px; background: var(--apricot); }
 
-.toasts { --toasts-inset: auto 0.75rem 7.5rem auto; }
+/* Like the other notices, Keep's words let a press through to the salt. */
+.toasts { --toasts-inset: auto 0 7.5rem 0; width: max-content; margin-inline: auto; align-items: center; }
+.toasts, .toast { pointer-events: none; }
+.toast { padding: 0.5rem 1.1rem; color: white; background: var(--glass); border: none; border-radius: 1rem; box-shadow: none; }
+.toast button { display: none; }
 
 @media (width < 56rem) {
   .controls button span { display: none; }

@@ -5,7 +5,7 @@ import graphics
 import widgets/toasts { ToastList }
 import widgets/tooltips { Tooltips }
 import ./browsing
-import ./captions { Captions }
+import ./captions { Captions, LeafCaption }
 import ./controls { AlbumControls, Controls }
 import ./grain
 import ./hand
@@ -14,6 +14,9 @@ import ./stage
 
 // A hidden tab gets no frames, and the world waits for it.
 const longest_frame_seconds = 0.25
+
+const flat_label = "The Uyuni salt flat, seen from above. Pools reflect the sky, and dry into a mosaic of it. Press anywhere, or press R, to call a shower. The arrow keys, + and - move the view. Shift and the arrow keys move a ring, which aims R and tells when its tile dried."
+const leaf_label = "A leaf of the album: the salt flat as it was kept. The arrow keys, + and - move the view. Shift and the arrow keys move a ring, which tells when its tile dried."
 
 // A point of the window is turned into a place on the flat only after the window has been measured.
 // A handler can't leave that to the frames, since there are none while the GPU is away.
@@ -74,7 +77,7 @@ view Page() {
   >
     <canvas
       role="img"
-      aria-label="The Uyuni salt flat, seen from above. Pools reflect the sky, and dry into a mosaic of it. Press anywhere, or press R, to call a shower. The arrow keys, + and - move the view. Shift and the arrow keys move a ring, which aims R and tells when its tile dried."
+      aria-label={if stage.opened is none { flat_label } else { leaf_label }}
       on.mount={@screen = element}
       on.pointerdown={hand.press(event)}
       on.pointermove={
@@ -100,6 +103,7 @@ view Page() {
         <div class="ring" style.left="{shares.x * 100.0}%" style.top="{shares.y * 100.0}%"></div>
       }
       if stage.opened is some(entry) {
+        <LeafCaption leaf={entry.leaf}/>
         <AlbumControls leaf={entry.leaf}/>
       } else {
         <Captions/>

@@ -11,7 +11,7 @@ pub live place = stage.opened.map(entry => shelf.album.place_of(entry)) else 0
 
 pub fn open() {
   newest = shelf.album.entries.last() else return shelf.say("Nothing is kept yet.")
-  hand.let_go()
+  hand.start_over()
   stage.show_leaf(newest)
 }
 
@@ -20,6 +20,6 @@ pub fn turn(leaves: Int) {
 }
 
 pub fn close() {
-  hand.let_go()
+  hand.start_over()
   stage.show_flat()
 }

@@ -1,7 +1,7 @@
 import shading { vec2 }
 import test_tabs { css, wait }
 import ./reflections { expect_reflections }
-import ./visit { Visit, is_white }
+import ./visit { Visit, is_white, the_middle, the_top }
 
 with test_tabs
 
@@ -67,6 +67,138 @@ test "an early leaf has the first ridges, white salt, and its pools as tiles of 
   visit.draw()
 
   visit.twin = then
+  expect visit.caption_at(the_top) is none
   expect visit.share(pan => not pan.is_wet(), is_white) == 1.0
   expect_reflections(visit, visit.polygons(pan => pan.is_wet()), is_leaf: true)
+}
+
+test "a shower after Keep changes the year's leaf, and not the one that was kept" {
+  set_time_limit(6m)
+  var visit = Visit()
+  tab = visit.tab
+  visit.wait_until(502, draws: false)
+  tab.press("k")
+  expect visit.messages() == ["Kept."]
+  visit.wait_until(526, draws: false)
+  tab.press("k")
+  expect visit.messages() == ["Already in the album."]
+  tab.press("r")
+  visit.wait_until(650, draws: false)
+
+  tab.press("a")
+  for (bar, caption) in [
+    ("Year 1, 2 of 2", "Dried at 18:00, year 1"),
+    ("Year 1 · 12:24, 1 of 2", "Dried at 08:27, year 1"),
+  ] {
+    expect visit.bar() == bar
+    expect visit.caption_at(the_middle) == caption
+    expect visit.caption_at(the_top) == "Dried at 13:35, year 1"
+    tab.click("Previous")
+  }
+}
+
+test "nothing that's done in the album changes the flat's moment, pace, view or tiles" {
+  set_time_limit(12m)
+  var visit = Visit()
+  tab = visit.tab
+  visit.wait_until(502, draws: false)
+  tab.press("k")
+  places = visit.places(_ => true).filter(at => at.y < 30)
+  zoomed_out = places.map(at => visit.caption_at(at))
+  for key in ["+", "+", "left"] { tab.press(key) }
+  zoomed_in = places.map(at => visit.caption_at(at))
+  expect zoomed_in != zoomed_out
+
+  tab.press("h")
+  tab.press("a")
+  expect places.map(at => visit.caption_at(at)) == zoomed_out
+  wait(1m)
+  for key in ["r", "p", "d", "h", "h", "k", "+", "down"] { tab.press(key) }
+  visit.point_at(the_middle)
+  tab.pointer_down()
+  tab.pointer_up()
+  tab.pointer_down()
+  visit.point_at(vec2(30, 20))
+  wait(1s)
+  expect visit.bar() == "Year 1 · 12:24, 1 of 1" and visit.messages().is_empty()
+
+  // The button is still down, but the drag doesn't go on to move the flat.
+  tab.press("escape")
+  expect visit.bar() == "The mosaic, Year 1 · 12:24"
+  expect tab.attribute("Hurry", "aria-pressed") == "true"
+  expect places.map(at => visit.caption_at(at)) == zoomed_in
+  tab.pointer_up()
+
+  tab.press("h")
+  tab.press("0")
+  visit.wait_until(590, draws: false)
+  expect visit.caption_at(the_middle) == "Dried at 08:27, year 1"
+  tab.press("k")
+  expect visit.messages() == ["Already in the album."]
+}
+
+test "in a leaf, a drag moves the view, which turning keeps, and a tap or the ring dates a tile" {
+  set_time_limit(6m)
+  var visit = Visit()
+  (tab, canvas) = (visit.tab, css("canvas"))
+  visit.wait_until(403, draws: false)
+  tab.press("k")
+  visit.wait_until(404, draws: false)
+  tab.press("k")
+  tab.press("a")
+  tab.finger_down(canvas, 320.0, 192.0)
+  tab.finger_up()
+  expect tab.texts(css(".notice")) == ["Under water at 17:10, year 1"]  // There's no hint.
+  tab.press("[")
+  expect tab.texts(css(".notice")) == ["Under water at 17:05, year 1"]
+
+  // Six times as near, the top is dragged into view, across by a mouse and down by a finger.
+  for _ in 0..10 { tab.press("+") }
+  for _ in 0..4 {
+    tab.point_at(canvas, 100.0, 100.0)
+    tab.pointer_down()
+    tab.point_at(canvas, 340.0, 100.0)
+    tab.pointer_up()
+    tab.finger_down(canvas, 100.0, 20.0)
+    tab.finger_move(canvas, 100.0, 280.0)
+    tab.finger_up()
+  }
+
+  tab.press("]")
+  for _ in 0..15 { tab.press("shift+up") }
+  expect tab.texts(css(".notice")) == ["Dried at 13:35, year 1"]
+  (visit.corner, visit.zoom) = (vec2(40.0 / 3.0, 0), 6)
+  expect visit.caption_at(the_top) == "Dried at 13:35, year 1"
+}
+
+type Grip = mouse | finger | key
+
+test "opening the album lets go of a held shower" {
+  set_time_limit(6m)
+  var visit = Visit()
+  tab = visit.tab
+  visit.wait_until(495, draws: false)
+  tab.press("k")
+  for grip in Grip.all {
+    visit.point_at(the_middle)
+    match grip {
+      :mouse => tab.pointer_down()
+      :finger => tab.finger_down(css("canvas"), 320.0, 192.0)
+      :key => tab.key_down("r")
+    }
+
+    visit.wait_until(visit.twin.flat.now / 20 + 1, draws: false)
+    expect visit.caption_at(the_middle) is none
+    if grip == :key { tab.click("Album") } else { tab.press("a") }
+    if grip == :key { tab.click("Back") } else { tab.press("a") }
+    visit.wait_until(visit.twin.flat.now / 20 + 20, draws: false)
+    if grip == :key { tab.key_repeat("r") }
+    visit.wait_until(visit.twin.flat.now / 20 + 11, draws: false)
+    expect visit.caption_at(the_middle) is not none
+    match grip {
+      :mouse => tab.pointer_up()
+      :finger => tab.finger_up()
+      :key => tab.key_up("r")
+    }
+  }
 }

@@ -1,16 +1,17 @@
 // The few words that lie over the picture: a greeting, a hint, and the moment that a tile holds.
-import ./calendar { ticks_per_second }
+import ./calendar { Tick, ticks_per_second }
+import ./browsing
+import ./crust
 import ./hand
 import ./hint
+import ./leaf { Leaf }
 import ./stage
 
 const greeting_ticks = 20 * ticks_per_second
 
 pub view Captions() {
   live now = stage.world.flat.now
-  live kept = hand.pointed_at.map(
-    at => stage.world.pan_at(stage.camera.place_under(at.x, at.y)).moment_kept()
-  ) else none
+  live kept = hand.pointed_at.map(at => stage.world.pan_at(at).moment_kept()) else none
 
   if @now < greeting_ticks and not stage.has_called_shower {
     <header class="notice">
@@ -21,7 +22,18 @@ pub view Captions() {
   if hint.is_shown(stage.world.flat) {
     <p class="notice">"A shower on dry salt now will dry under the sunset."</p>
   }
-  if @kept is some(tick) {
-    <p class="notice kept">"Dried at {calendar.clock(tick)}, year {calendar.year(tick)}"</p>
+  if @kept is some(tick) { <TileCaption words="Dried" tick={tick}/> }
+}
+
+pub view LeafCaption(leaf: Leaf) {
+  at = hand.pointed_at else return
+  match leaf.tiles[crust.polygon_at(browsing.sites, at)] {
+    :white => {}
+    :dried(tick) => <TileCaption words="Dried" tick={tick}/>
+    :under_water(tick) => <TileCaption words="Under water" tick={tick}/>
   }
+}
+
+view TileCaption(words: Str, tick: Tick) {
+  <p class="notice kept">"{words} at {calendar.clock(tick)}, year {calendar.year(tick)}"</p>
 }

@@ -1,5 +1,5 @@
 // What the pointer and the keys do. One finger or the main button calls rain, and two fingers,
-// another button or the wheel move the view.
+// another button or the wheel move the view. In the album, any drag moves it.
 import vectors { Vec2, vec2 }
 import extra/gestures
 import widgets/shortcuts { Command }
@@ -42,14 +42,28 @@ var pointers = gestures.Pointers()
 var brush: Brush? = none
 var is_shower_key_down = false
 
+// R may still be down after the album has let go of its shower, and its repeats don't call another.
+var is_shower_key_stale = false
+
 // Where the mouse is, while it's over the picture.
 var hovering: Vec2<F64>? = none
 
 // The ring that the keys aim with, in shares of the window. Using a pointer puts it away.
 pub var ring: Vec2<F64>? = none
 
-// The point of the window that the ring or the mouse rests on.
-pub live pointed_at = if @ring is some(shares) { some(in_window(shares)) } else { @hovering }
+// The place that a finger has tapped on a leaf, until the next press or the mouse's next move.
+var tapped: Vec2<F32>? = none
+
+// The place that the ring, a tap or the mouse points at.
+pub live pointed_at = if @ring is some(shares) {
+  some(place_under(in_window(shares)))
+} else if @tapped is some(place) {
+  some(place)
+} else {
+  @hovering.map(place_under)
+}
+
+fn place_under(at: Vec2<F64>) -> Vec2<F32> { stage.camera.place_under(at.x, at.y) }
 
 // A button or a key that's let go in another tab or window may never be reported.
 task let_go_on_leaving {
@@ -59,7 +73,14 @@ task let_go_on_leaving {
   }
 }
 
-pub fn let_go() {
+// Nothing that was begun on the flat goes on in the album, or the other way round.
+pub fn start_over() {
+  let_go()
+  @is_shower_key_stale = true
+  @tapped = none
+}
+
+fn let_go() {
   @pointers = gestures.Pointers()
   @brush = none
   @is_shower_key_down = false
@@ -68,8 +89,9 @@ pub fn let_go() {
 pub fn press(event: PointerEvent) {
   @pointers.press(event)
   @ring = none
+  @tapped = none
   @brush = none
-  if @pointers.count() == 1 and event.button == 0 and not event.shift {
+  if stage.shows_flat() and @pointers.count() == 1 and event.button == 0 and not event.shift {
     at = vec2(event.x, event.y)
     @brush = Brush { from: at, at, seconds_to_wait: if event.touch { pinch_seconds } else { 0.0 } }
   }
@@ -77,7 +99,7 @@ pub fn press(event: PointerEvent) {
 
 pub fn move(event: PointerEvent) {
   @ring = none
-  if not event.touch { @hovering = vec2(event.x, event.y) }
+  if not event.touch { (@hovering, @tapped) = (some(vec2(event.x, event.y)), none) }
   motion = @pointers.move(event) else return
   if edit @brush is some(held) { held.at = vec2(event.x, event.y) } else { stage.look(motion) }
 }
@@ -102,7 +124,11 @@ fn in_window(shares: Vec2<F64>) -> Vec2<F64> {
 }
 
 pub fn lift(event: PointerEvent) {
-  @pointers.lift(event)
+  is_tap = @pointers.lift(event)
+  if is_tap and event.touch and not stage.shows_flat() {
+    @tapped = place_under(vec2(event.x, event.y))
+  }
+
   rain_along_brush()
   @brush = none
 }
@@ -151,7 +177,8 @@ pub fn press_key(event: KeyEvent) {
   match @listener.press(KeyEvent { ..event, shift: false }, commands) {
     some(:pace(pace)) => if not event.repeat { stage.toggle(pace) }
     some(:shower) => {
-      @is_shower_key_down = true
+      if event.repeat and @is_shower_key_stale { return }
+      (@is_shower_key_down, @is_shower_key_stale) = (true, false)
       at = in_window(@ring else middle)
       stage.call_shower(at.x, at.y)
     }

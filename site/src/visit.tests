@@ -125,9 +125,7 @@ pub fn Visit.rough_pixels(self, start: Vec2) -> Int {
 }
 
 // What the page has said in the last few seconds.
-pub fn Visit.messages(self) -> List<Text> {
-  @tab.texts(css(".toast")).map(text => text.replace(" ×", ""))
-}
+pub fn Visit.messages(self) -> List<Text> { @tab.texts(css(".toast")) }
 
 // The album's bar, such as "Year 1, 2 of 2", or else the flat's.
 pub fn Visit.bar(self) -> Text { @tab.texts(css(".date > *")).join(", ") }
@@ -151,3 +149,13 @@ pub fn Visit.titles(self) -> List<Text> {
   @tab.press("a")
   titles
 }
+
+// What the tile at this place says when the mouse rests on it.
+pub fn Visit.caption_at(self, at: Vec2) -> Text? {
+  @point_at(at)
+  @tab.texts(css(".kept")).first()
+}
+
+// The middle of the flat, and the point (320, 16) of a window that's 1280 wide.
+pub const the_middle: Vec2 = vec2(40, 24)
+pub const the_top: Vec2 = vec2(20, 1)
