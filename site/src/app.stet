@@ -2,6 +2,7 @@
 import browser
 import gpu
 import graphics
+import widgets/dialog { ConfirmDialog }
 import widgets/toasts { ToastList }
 import widgets/tooltips { Tooltips }
 import ./browsing
@@ -110,6 +111,7 @@ view Page() {
         <Controls/>
       }
     }
+    <ConfirmDialog/>
     <ToastList/>
     <Tooltips/>
   </main>

@@ -1,4 +1,5 @@
-// Opening the album, turning its leaves, and going back to the flat.
+// Opening the album, turning and removing its leaves, and going back to the flat.
+import widgets/dialog
 import ./hand
 import ./shelf
 import ./stage
@@ -22,4 +23,25 @@ pub fn turn(leaves: Int) {
 pub fn close() {
   hand.start_over()
   stage.show_flat()
+}
+
+pub action ask_to_remove() {
+  skip if running
+
+  entry = stage.opened else return
+  question = "Remove “{entry.leaf.title()}” from the album?"
+  if await dialog.confirm(question, accept: "Remove", is_destructive: true) {
+    shelf.remove(entry.id)
+  }
+}
+
+// Turns away from a leaf that has gone, and drops any question about it.
+task follow_album {
+  restart on shelf.album
+
+  entry = stage.opened else return
+  nearest = shelf.album.nearest(entry)
+  if nearest?.id == entry.id { return }
+  ask_to_remove.stop()
+  if nearest is some(other) { stage.show_leaf(other) } else { close() }
 }

@@ -202,3 +202,26 @@ test "opening the album lets go of a held shower" {
     }
   }
 }
+
+test "Remove asks first, and then shows the next leaf, else the previous one, else the flat" {
+  set_time_limit(3m)
+  var visit = Visit()
+  tab = visit.tab
+  visit.keep_at([13, 26, 39])
+  tab.press("a")
+  tab.press("[")
+  tab.click("Remove")
+  expect tab.is_visible("Remove “Year 1 · 09:12” from the album?")
+  tab.click("Cancel")
+  tab.click("Remove")
+  tab.press("escape")
+  expect visit.bar() == "Year 1 · 09:12, 2 of 3"
+
+  for bar in ["Year 1 · 09:48, 2 of 2", "Year 1 · 08:36, 1 of 1", "The rains, Year 1 · 09:48"] {
+    visit.remove_leaf()
+    expect visit.bar() == bar
+  }
+
+  tab.press("a")
+  expect visit.messages().has("Nothing is kept yet.")
+}

@@ -58,6 +58,7 @@ pub view AlbumControls(leaf: Leaf) {
       aria-disabled={browsing.place == @count - 1}
       on.click={browsing.turn(1)}
     />
+    <BarButton icon={icons.trash_2} label="Remove" on.click={browsing.ask_to_remove()}/>
     <BarButton icon={icons.x} label="Back" keys="A" on.click={browsing.close()}/>
   </section>
 }

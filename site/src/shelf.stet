@@ -18,3 +18,5 @@ pub fn add(leaf: Leaf) {
   outcome = @album.offer(leaf, page.uuid(), Clock.now())
   if leaf.occasion == :keep { say(words(outcome)) }
 }
+
+pub fn remove(id: Str) { @album.remove(id) }

@@ -159,3 +159,17 @@ pub fn Visit.caption_at(self, at: Vec2) -> Text? {
 // The middle of the flat, and the point (320, 16) of a window that's 1280 wide.
 pub const the_middle: Vec2 = vec2(40, 24)
 pub const the_top: Vec2 = vec2(20, 1)
+
+// Keeps a leaf at each of these seconds.
+pub fn Visit.keep_at(edit self, seconds: [Int]) {
+  for second in seconds {
+    @wait_until(second, draws: false)
+    @tab.press("k")
+  }
+}
+
+// Removes the open leaf, and agrees when it's asked.
+pub fn Visit.remove_leaf(self) {
+  @tab.click("Remove")
+  @tab.click(css("dialog button", text: "Remove"))
+}
