@@ -1,4 +1,5 @@
 // Which leaves the album has, and which one goes to make room.
+import json { Json }
 import ./leaf { Leaf }
 
 pub const capacity = 24
@@ -6,13 +7,15 @@ pub const capacity = 24
 // A leaf in the album. `added_at` is by the viewer's own clock, since the world's starts over at
 // each visit.
 pub data Entry { id: Text, added_at: Moment, is_kept_by_hand: Bool, leaf: Leaf }
+Entry is Json { is_saved = true }
 
 // `marked` is a leaf that was there already, and has only now been kept by hand.
 pub type Outcome = added(Entry) | marked(Entry) | already(Entry) | full
 
-// The oldest is first.
+// The oldest is first. It can have more than 24 only if this tab has kept leaves that the browser
+// wouldn't store, and another has then filled the store.
 pub type Album { pub readonly entries: List<Entry> }
-  claim @entries.size <= 24
+  claim @entries.size <= 24 or @entries.all(entry => entry.is_kept_by_hand)
 
 pub fn Album.new() -> Album { Album { entries: [] } }
 
@@ -73,6 +76,41 @@ pub fn Album.remove(edit self, id: Str) {
   claim identical(@entries, (old @entries).filter(entry => entry.id != id))
 
   @entries.retain(entry => entry.id != id)
+}
+
+// Follows the stored leaves from how they were to how they are `now`. What hasn't changed there
+// stays as this visit has it, such as a leaf that couldn't be stored, and the one that made room.
+pub fn Album.take_in(edit self, before: [Entry], now: [Entry]) {
+  // Whatever was kept by hand comes in when it's stored, and stays for as long as its file is left
+  // alone. No leaf is altered on the way.
+  claim every entry in now { not entry.is_kept_by_hand or before.has(entry) or @entries.has(entry) }
+  claim every entry in old @entries {
+    not entry.is_kept_by_hand or has_changed(entry.id, before, now) or @entries.has(entry)
+  }
+
+  claim every entry in @entries { now.has(entry) or (old @entries).has(entry) }
+
+  unchanged = @entries.filter(entry => not has_changed(entry.id, before, now))
+  var all = unchanged + now.filter(entry => not before.has(entry))
+  all.sort_by(entry => age_order(entry))
+  while all.size > capacity {
+    _ = all.remove(all.find_where(entry => not entry.is_kept_by_hand) else break)
+  }
+
+  @entries = all
+}
+
+// Whether this leaf has been stored afresh, or erased.
+fn has_changed(id: Str, before: [Entry], now: [Entry]) -> Bool {
+  now.any(entry => entry.id == id and not before.has(entry))
+    or (before.any(entry => entry.id == id) and not now.any(entry => entry.id == id))
+}
+
+// The stored leaves that have gone to make room.
+pub fn Album.displaced(self, stored: [Entry]) -> List<Entry> {
+  claim every entry in result { stored.has(entry) and not entry.is_kept_by_hand }
+
+  stored.filter(entry => not entry.is_kept_by_hand and not @entries.any(own => own.id == entry.id))
 }
 
 // How many leaves are older than this one.

@@ -10,7 +10,10 @@ pub live sites = stage.opened.map(entry => entry.leaf.crust().sites) else []
 // How many leaves come before the open one.
 pub live place = stage.opened.map(entry => shelf.album.place_of(entry)) else 0
 
-pub fn open() {
+pub action open() {
+  skip if running
+
+  await until not shelf.is_busy  // A leaf may be on its way in.
   newest = shelf.album.entries.last() else return shelf.say("Nothing is kept yet.")
   hand.start_over()
   stage.show_leaf(newest)

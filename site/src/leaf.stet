@@ -1,4 +1,5 @@
 // A leaf of the album: the whole flat at one instant.
+import json { Json }
 import ./calendar { Tick, ticks_per_year }
 import ./crust { Crust }
 import ./flat { Flat }
@@ -26,12 +27,16 @@ pub fn Tile.moment(self) -> Tick? {
 
 pub type Occasion = keep | years_end
 
+// The world can't count beyond this, so only a damaged leaf has a later one.
+const last_instant = 1 << 53
+
 // The ridges follow from the instant, so a leaf doesn't need a copy of them.
 pub type Leaf {
   pub readonly instant: Tick,
   pub readonly occasion: Occasion,
   pub readonly tiles: List<Tile>,
-} where tiles.size == polygon_count
+} where tiles.size == polygon_count and instant <= last_instant
+pub Leaf is Json
 
 pub fn Leaf.of(flat: Flat, occasion: Occasion) -> Leaf {
   claim result.holds(flat) and result.occasion == occasion

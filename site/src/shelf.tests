@@ -1,5 +1,5 @@
-import test_tabs { css, wait }
-import ./visit { Visit }
+import test_tabs { TestColor, css, wait }
+import ./visit { Visit, the_middle, the_top }
 
 with test_tabs
 
@@ -18,4 +18,35 @@ test "Keep says what it did, once for each press, and a year's end says nothing"
   tab.click("Keep")
   expect visit.messages() == ["Already in the album."]
   expect visit.titles() == ["Year 1 · 17:05", "Year 1"]
+}
+
+test "leaves of two years have their own ridges, and look and read the same after a reload" {
+  set_time_limit(12m)
+  var visit = Visit()
+  tab = visit.tab
+  visit.keep_at([403, 650])
+  visit.wait_until(1210, draws: false)
+  before = read_back(visit)
+  expect before.map(leaf => leaf.0) == [
+    ["Year 2, 4 of 4", "Dried at 08:33, year 2", "Dried at 17:11, year 2"],
+    ["Year 2 · 10:18, 3 of 4", "Under water at 10:18, year 2", "Dried at 13:35, year 1"],
+    ["Year 1, 2 of 4", "Dried at 08:27, year 1", "Dried at 13:35, year 1"],
+    ["Year 1 · 17:05, 1 of 4", "Under water at 17:05, year 1", "Dried at 13:35, year 1"],
+  ]
+
+  tab.reload()
+  expect visit.bar() == "White salt, Year 1 · 08:00"
+  expect read_back(visit) == before
+}
+
+// The bar, two captions and a row of pixels from each of four leaves, the newest first.
+fn read_back(visit: Visit) -> List<(List<Text>, List<TestColor>)> {
+  visit.tab.press("a")
+  List.filled_by(4, _ => {
+    visit.draw()
+    captions = [the_middle, the_top].filter_map(at => visit.caption_at(at))
+    leaf = ([visit.bar()] + captions, visit.row(the_top, 24))
+    visit.tab.press("[")
+    leaf
+  })
 }
