@@ -83,7 +83,10 @@ pub fn Album.remove(edit self, id: Str) {
 pub fn Album.take_in(edit self, before: [Entry], now: [Entry]) {
   // Whatever was kept by hand comes in when it's stored, and stays for as long as its file is left
   // alone. No leaf is altered on the way.
-  claim every entry in now { not entry.is_kept_by_hand or before.has(entry) or @entries.has(entry) }
+  claim every entry in now {
+    not entry.is_kept_by_hand or before.has(entry) or @entries.has(entry)
+  }
+
   claim every entry in old @entries {
     not entry.is_kept_by_hand or has_changed(entry.id, before, now) or @entries.has(entry)
   }

@@ -1,3 +1,4 @@
+import shading { vec2 }
 import ./leaf { Occasion, numbered }
 import ./world { World }
 
@@ -71,4 +72,39 @@ test "the album agrees with a plain list, whatever the viewer's clock does" (
     expect album.summary() == model
     for k, entry in album.entries { expect album.place_of(entry) == k }
   }
+}
+
+fn entry(number: Size, occasion: Occasion) -> Entry {
+  leaf = numbered(number, occasion)
+  Entry { id: "{number}", added_at: noon + 1s * number, is_kept_by_hand: occasion == :keep, leaf }
+}
+
+test "a leaf that made room for an unstored one stays away, unless another tab keeps it by hand" {
+  var stored = List.filled_by(24, k => entry(k, if k == 0 { :years_end } else { :keep }))
+  var album = Album()
+  album.take_in([], stored)
+  expect album.offer(numbered(24, :keep), "unstored", noon) is :added(_)
+  album.take_in(stored, stored)
+  expect album.summary() == List.filled_by(24, k => (k + 1, true))
+  expect album.displaced(stored) == [stored[0]]
+
+  // Neither tab's leaf may be lost, so this one has 25 for the rest of its visit.
+  before = copy stored
+  stored[0].is_kept_by_hand = true
+  album.take_in(before, stored)
+  expect album.summary() == List.filled_by(25, k => (k, true))
+  expect album.offer(numbered(25, :keep), "more", noon) is :full
+}
+
+// A stored leaf names only its instant, so a change to a year's ridges would redraw old albums.
+test "a leaf that was stored by the first album has the same tiles and ridges" {
+  tiles = `{"dried":6080},{"under_water":13000}` + `,"white"`.repeat(5038)
+  text = `{"id":"a","added_at":"2027-01-08T12:00:00.000Z","is_kept_by_hand":true,`
+    + `"leaf":{"instant":13000,"occasion":"keep","tiles":[`
+    + tiles
+    + `]}}`
+  leaf = json.decode<Entry>(text).leaf
+  expect leaf.title() == "Year 2 · 10:18"
+  expect leaf.tiles[..3] == [:dried(6080), :under_water(13_000), :white]
+  expect (leaf.crust().sites[2500] - vec2(62.894, 23.607)).length() < 0.001
 }

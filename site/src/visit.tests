@@ -124,7 +124,7 @@ pub fn Visit.rough_pixels(self, start: Vec2) -> Int {
   List.filled_by(48, k => difference(colors[k], colors[k + 1])).count(step => step >= 14)
 }
 
-// What the page has said in the last few seconds.
+// What the page has said in the last few seconds, the newest first.
 pub fn Visit.messages(self) -> List<Text> { @tab.texts(css(".toast")) }
 
 // The album's bar, such as "Year 1, 2 of 2", or else the flat's.
