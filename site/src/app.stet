@@ -105,7 +105,7 @@ view Page() {
       }
       if stage.opened is some(entry) {
         <LeafCaption leaf={entry.leaf}/>
-        <AlbumControls leaf={entry.leaf}/>
+        <AlbumControls leaf={entry.leaf} has_gpu={@has_gpu == true}/>
       } else {
         <Captions/>
         <Controls/>

@@ -27,6 +27,7 @@ pub view Captions() {
 
 pub view LeafCaption(leaf: Leaf) {
   at = hand.pointed_at else return
+
   match leaf.tiles[crust.polygon_at(browsing.sites, at)] {
     :white => {}
     :dried(tick) => <TileCaption words="Dried" tick={tick}/>

@@ -6,6 +6,7 @@ import ./calendar { Season }
 import ./leaf { Leaf }
 import ./pace { Pace }
 import ./shelf
+import ./souvenir
 import ./stage
 
 table title(season: Season) -> Str {
@@ -35,7 +36,7 @@ pub view Controls() {
   </section>
 }
 
-pub view AlbumControls(leaf: Leaf) {
+pub view AlbumControls(leaf: Leaf, has_gpu: Bool) {
   live count = shelf.album.entries.size
 
   <section class="controls" aria-label="The album">
@@ -57,6 +58,12 @@ pub view AlbumControls(leaf: Leaf) {
       keys="]"
       aria-disabled={browsing.place == @count - 1}
       on.click={browsing.turn(1)}
+    />
+    <BarButton
+      icon={icons.download}
+      label="Save picture"
+      disabled={not has_gpu}
+      on.click={souvenir.save(leaf)}
     />
     <BarButton icon={icons.trash_2} label="Remove" on.click={browsing.ask_to_remove()}/>
     <BarButton icon={icons.x} label="Back" keys="A" on.click={browsing.close()}/>

@@ -36,6 +36,7 @@ pub type Leaf {
   pub readonly occasion: Occasion,
   pub readonly tiles: List<Tile>,
 } where tiles.size == polygon_count and instant <= last_instant
+
 pub Leaf is Json
 
 pub fn Leaf.of(flat: Flat, occasion: Occasion) -> Leaf {
@@ -61,5 +62,13 @@ pub fn Leaf.title(self) -> Text {
   match @occasion {
     :keep => calendar.date(@instant)
     :years_end => "Year {@instant / ticks_per_year}"
+  }
+}
+
+// Such as "salt-year-1.png", or "salt-year-1-1224.png".
+pub fn Leaf.picture_name(self) -> Text {
+  match @occasion {
+    :keep => "salt-year-{calendar.year(@instant)}-{calendar.clock(@instant).replace(":", "")}.png"
+    :years_end => "salt-year-{@instant / ticks_per_year}.png"
   }
 }

@@ -44,9 +44,10 @@ test "leaves look alike only if they have the same ridges and tiles, whatever th
   var world = World()
   world.advance(502.0)
   noon = world.leaf(:keep)
-  expect noon.title() == "Year 1 · 12:24"
+  expect (noon.title(), noon.picture_name()) == ("Year 1 · 12:24", "salt-year-1-1224.png")
   world.advance(98.0)
   expect world.leaf(:years_end).looks_like(noon)
+  expect world.leaf(:years_end).picture_name() == "salt-year-1.png"
   expect not Leaf { ..noon, instant: 16_300 }.looks_like(noon)
 
   world.advance(4.0)

@@ -1,8 +1,10 @@
 // Draws the world: first what lies on the water, then the ground, and then the birds and the rain.
+// It draws the album's leaves too.
 import browser
 import gpu { Buffer }
-import graphics { Frame, RenderPass, Texture }
+import graphics { Extent, Frame, RenderPass, Texture }
 import shading { Camera2d, Vec2, random, transparent, white }
+import ./crust
 import ./leaf { Leaf }
 import ./pane { Pane, Surface }
 import ./plumage
@@ -40,14 +42,33 @@ pub fn draw(canvas: HTMLCanvasElement, world: World, view: Camera2d, grain: Text
   })
 }
 
-// A leaf is only the ground, with no ripples or reflections on it.
-pub fn draw_leaf(canvas: HTMLCanvasElement, leaf: Leaf, sites: [Vec2], view: Camera2d, grain: Texture) {
-  var frame = Frame.new(canvas)
-  scene = Scene { view, blur: view.size.y / F32(frame.height), sky: Sky.clear_noon() }
-  nothing = frame.render_to_texture(1, 1, transparent, (edit _) => {})
-  frame.render_to_screen(white, (edit pass) => {
-    scene.draw_ground(edit pass, sites, leaf.tiles.map(Pane.of_tile), nothing, nothing, grain)
+pub fn draw_leaf(
+  canvas: HTMLCanvasElement,
+  leaf: Leaf,
+  sites: [Vec2],
+  view: Camera2d,
+  grain: Texture,
+) {
+  frame = Frame.new(canvas)
+  scene = Scene.at_noon(view, frame.height)
+  frame.render_to_screen(white, (edit pass) => { scene.draw_tiles(edit pass, leaf, sites, grain) })
+}
+
+pub fn of_whole_leaf(leaf: Leaf, width: Extent, height: Extent, grain: Texture) -> Texture {
+  scene = Scene.at_noon(Camera2d { top_left: Vec2.zero(), size: crust.size }, height)
+  graphics.create_texture_by_drawing(width, height, white.opaque(), (edit pass) => {
+    scene.draw_tiles(edit pass, leaf, leaf.crust().sites, grain)
   })
+}
+
+fn Scene.at_noon(view: Camera2d, height: Extent) -> Scene {
+  Scene { view, blur: view.size.y / F32(height), sky: Sky.clear_noon() }
+}
+
+// A leaf is only the ground, with no ripples or reflections on it.
+fn Scene.draw_tiles(self, edit pass: RenderPass, leaf: Leaf, sites: [Vec2], grain: Texture) {
+  nothing = graphics.create_texture([0], 1)
+  @draw_ground(edit pass, sites, leaf.tiles.map(Pane.of_tile), nothing, nothing, grain)
 }
 
 fn Scene.draw_ground(
