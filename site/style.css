@@ -36,6 +36,12 @@ canvas { position: fixed; inset: 0; width: 100%; height: 100%; touch-action: non
 .toast { padding: 0.5rem 1.1rem; color: white; background: var(--glass); border: none; border-radius: 1rem; box-shadow: none; }
 .toast button { display: none; }
 
-@media (width < 56rem) {
+@media (width < 46rem) {
   .controls button span { display: none; }
+}
+
+@media (width < 28rem) {
+  .controls { gap: 0; max-width: calc(100vw - 0.5rem); padding-inline: 0.8rem 0.3rem; }
+  .controls button { flex: 0 1 2.75rem; width: 2.75rem; min-width: 0; padding-inline: 0; }
+  .date { min-width: 7.25rem; }
 }

@@ -32,8 +32,13 @@ pub action ask_to_remove() {
   skip if running
 
   entry = stage.opened else return
-  question = "Remove “{entry.leaf.title()}” from the album?"
-  if await dialog.confirm(question, accept: "Remove", is_destructive: true) {
+  title = entry.leaf.title()
+  if await dialog.confirm(
+    "Remove this leaf?",
+    detail: title,
+    accept: "Remove",
+    is_destructive: true,
+  ) {
     shelf.remove(entry.id)
   }
 }

@@ -211,7 +211,7 @@ test "Remove asks first, and then shows the next leaf, else the previous one, el
   tab.press("a")
   tab.press("[")
   tab.click("Remove")
-  expect tab.is_visible("Remove “Year 1 · 09:12” from the album?")
+  expect tab.is_visible("Remove this leaf?") and tab.has_text(css("dialog"), "Year 1 · 09:12")
   tab.click("Cancel")
   tab.click("Remove")
   tab.press("escape")

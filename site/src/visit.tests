@@ -13,8 +13,9 @@ const pixels_per_step: F32 = 8
 // the view says where it should now be, by its `zoom` and the place at its top left `corner`.
 pub data Visit { tab: BrowserTab, twin: World, corner: Vec2 = vec2(0, 0), zoom: F32 = 1 }
 
-pub fn Visit.new() -> Visit {
+pub fn Visit.new(has_touch_screen: Bool = false) -> Visit {
   tab = open_blank_tab()
+  if has_touch_screen { tab.add_touch_screen() }
   tab.add_gpu()
   tab.resize(640, 384)
   tab.set_frame_rate(4)
