@@ -11,7 +11,10 @@ import ./controls { AlbumControls, Controls }
 import ./grain
 import ./hand
 import ./picture
+import ./shelf
 import ./stage
+import ./vault
+import ./world { World }
 
 // A hidden tab gets no frames, and the world waits for it.
 const longest_frame_seconds = 0.25
@@ -24,6 +27,14 @@ const leaf_label = "A leaf of the album: the salt flat as it was kept. The arrow
 claim before stage.call_shower(_, _) { stage.resize called }
 claim before stage.advance(_, _) { stage.resize called }
 claim before stage.look(_) { stage.resize called }
+
+// Only these two move the world on or rain on it, and they claim not to while a leaf is open.
+claim never uses World.advance except [stage.advance]
+claim never uses World.call_shower except [stage.advance, stage.call_shower]
+
+// A stored leaf is erased only to make room, or once the viewer has agreed to remove one.
+claim never uses vault.erase except [shelf.make_room, shelf.discard]
+claim before shelf.discard(_) { dialog.confirm returned true }
 
 var screen: HTMLCanvasElement? = none
 var has_gpu: Bool? = none

@@ -22,7 +22,6 @@ const album_commands: List<Command<Wish>> = [
   Command { id: Wish.turn(-1), label: "Previous", keys: "[" },
   Command { id: Wish.turn(1), label: "Next", keys: "]" },
   Command { id: Wish.close_album, label: "Back", keys: "a" },
-  Command { id: Wish.close_album, label: "Back", keys: "escape" },
 ]
 
 // A held finger waits this long before it rains, in case it's the first of a pinch.
@@ -164,6 +163,11 @@ pub fn press_key(event: KeyEvent) {
   if event.shift and arrow(event.key) is some(way) {
     @ring = ((@ring else middle) + way * ring_step).map(share => share.clamp(0.0, 1.0))
     return
+  }
+
+  // The prover can't show that "escape" is a valid shortcut, so it isn't among the commands.
+  if event.key == "Escape" and not event.repeat and not stage.shows_flat() {
+    return browsing.close()
   }
 
   (width, height) = (stage.camera.width, stage.camera.height)

@@ -26,7 +26,12 @@ pub fn Png.read(file: [u8]) -> Png {
 
 pub fn Png.color_at(self, x: Int, y: Int) -> TestColor {
   pixel = @bytes[y * (@width * @channels + 1) + 1 + x * @channels..]
-  TestColor { r: pixel[0], g: pixel[1], b: pixel[2], a: if @channels == 4 { pixel[3] } else { 255 } }
+  TestColor {
+    r: pixel[0],
+    g: pixel[1],
+    b: pixel[2],
+    a: if @channels == 4 { pixel[3] } else { 255 },
+  }
 }
 
 fn number_at(file: [u8], at: Int) -> Int { Int(file.be32(at) else panic("the PNG is cut short")) }
@@ -67,7 +72,10 @@ fn Bits.next(edit self, count: Int) -> Int {
 
 // A Huffman code, as the symbols that have each length.
 fn code_of(lengths: [Int]) -> List<List<Int>> {
-  List.filled_by(16, length => List.filled_by(lengths.size, k => k).filter(k => lengths[k] == length))
+  List.filled_by(
+    16,
+    length => List.filled_by(lengths.size, k => k).filter(k => lengths[k] == length),
+  )
 }
 
 fn Bits.symbol(edit self, code: [List<Int>]) -> Int {
@@ -84,7 +92,8 @@ fn Bits.symbol(edit self, code: [List<Int>]) -> Int {
 // The lengths of a block's two codes.
 fn Bits.lengths(edit self, is_fixed: Bool) -> (List<Int>, List<Int>) {
   if is_fixed {
-    literals = List.filled_by(288, k => if k is 144..=255 { 9 } else if k is 256..=279 { 7 } else { 8 })
+    literals =
+      List.filled_by(288, k => if k is 144..=255 { 9 } else if k is 256..=279 { 7 } else { 8 })
     return (literals, List.filled(30, 5))
   }
 

@@ -6,41 +6,41 @@ import ./album { Album, Entry }
 import ./leaf { Leaf }
 import ./vault
 
-type Job = read | add(Leaf) | remove(id: Text)
-
 pub var album = Album()
 
 // What was stored when this tab last looked, and what it has stored since.
 var stored = List<Entry>()
 
-pub live is_busy = run.running
-live other_tabs = storage.watch(vault.prefix, on.outside_change: run(:read))
+pub live is_busy = refresh.running or add.running or remove.running
+live other_tabs = storage.watch(vault.prefix, on.outside_change: refresh())
 
-task read_at_start { run(:read) }
+task read_at_start { refresh() }
 
-pub fn add(leaf: Leaf) { run(:add(leaf)) }
+action refresh() {
+  queue if running
 
-pub fn remove(id: Str) { run(:remove(id)) }
+  await vault.alone(() => _ = await catch_up())
+}
 
-pub fn say(words: Str) { toasts.show(words, duration: 3s) }
-
-// Every job reads the stored leaves first, since another tab's news may still be on its way.
-action run(job: Job) {
+pub action add(leaf: Leaf) {
   queue if running
 
   await vault.alone(() => {
-    has_read = await catch_up()
-    match job {
-      :read => {}
-      :add(leaf) => {
-        words = await offer(leaf, has_read)
-        if leaf.occasion == :keep { say(words) }
-      }
-      :remove(id) => await discard(id)
-    }
+    words = await offer(leaf)
+    if leaf.occasion == :keep { say(words) }
   })
 }
 
+pub action remove(id: Text) {
+  queue if running
+
+  await vault.alone(() => await discard(id))
+}
+
+pub fn say(words: Str) { toasts.show(words, duration: 3s) }
+
+// Every change begins with this, since another tab's news may still be on its way. It returns false
+// if the browser refuses to be read.
 fn catch_up() -> Bool {
   found = await vault.read_all() else return false
   @album.take_in(@stored, found)
@@ -49,7 +49,8 @@ fn catch_up() -> Bool {
 }
 
 // Returns what Keep would say.
-fn offer(leaf: Leaf, has_read: Bool) -> Str {
+fn offer(leaf: Leaf) -> Str {
+  has_read = await catch_up()
   (already, for_now) = ("Already in the album.", "Kept for this visit only.")
   match @album.offer(leaf, page.uuid(), Clock.now()) {
     :added(entry) => if has_read and await store(entry) { "Kept." } else { for_now }
@@ -67,11 +68,19 @@ fn offer(leaf: Leaf, has_read: Bool) -> Str {
 fn store(entry: Entry) -> Bool {
   if not await vault.store(entry) { return false }
   @stored.push(entry)
-  for gone in @album.displaced(@stored) { _ = await vault.erase(gone.id) }
+  for gone in @album.displaced(@stored) { await make_room(gone) }
   true
 }
 
+// If this fails, it's tried again after the next leaf is stored.
+fn make_room(gone: Entry) {
+  proved require not gone.is_kept_by_hand
+
+  _ = await vault.erase(gone.id)
+}
+
 fn discard(id: Str) {
+  _ = await catch_up()
   if @stored.any(entry => entry.id == id) and not await vault.erase(id) {
     return say("The browser wouldn't remove it.")
   }

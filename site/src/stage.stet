@@ -34,6 +34,9 @@ pub fn show_flat() {
 
 // `held` is the point of the window, if any, on which the viewer is holding a shower.
 pub fn advance(seconds: F64, held: Vec2<F64>?) {
+  claim before World.advance(_, _) { last shows_flat returned true }
+  claim before World.call_shower(_, _, _) { last shows_flat returned true }
+
   if not shows_flat() { return }
   shower = held.map(at => shower_under(at.x, at.y))
   year = calendar.year(@world.flat.now)
@@ -62,6 +65,8 @@ fn shower_under(x: F64, y: F64) -> Shower {
 // Calls a shower onto this point of the window. Rain can't fall while time is stopped, so this
 // starts it.
 pub fn call_shower(x: F64, y: F64) {
+  claim before World.call_shower(_, _, _) { last shows_flat returned true }
+
   if not shows_flat() { return }
   shower = shower_under(x, y)
   @world.call_shower(shower.at, shower.radius)

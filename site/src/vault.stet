@@ -6,7 +6,8 @@ import ./album { Entry }
 
 pub const prefix = "album/"
 
-// Does this while no other tab is using the stored leaves, so what it has read stays true.
+// Does this while nothing else, in any tab, is using the stored leaves, so what it has read stays
+// true.
 pub fn alone(work: fn()) {
   // A browser that refuses the lock refuses storage too, and then there's nothing to share.
   if not navigator.supports("locks") { return await work() }
