@@ -1,4 +1,5 @@
 // Opening the album, turning and removing its leaves, and going back to the flat.
+import browser
 import widgets/dialog
 import ./hand
 import ./shelf
@@ -24,8 +25,19 @@ pub fn turn(leaves: Int) {
 }
 
 pub fn close() {
+  if stage.shows_flat() { return }
   hand.start_over()
   stage.show_flat()
+}
+
+// A tooltip keeps Escape from the page's own handlers, and one is often showing.
+task close_on_escape {
+  window.on_keydown(
+    event => if event.key == "Escape" and not event.repeat and not ask_to_remove.running {
+      close()
+    },
+    capture: true,
+  )
 }
 
 pub action ask_to_remove() {

@@ -225,3 +225,19 @@ test "Remove asks first, and then shows the next leaf, else the previous one, el
   tab.press("a")
   expect visit.messages().has("Nothing is kept yet.")
 }
+
+test "Escape goes back even while a tooltip shows, and a bracket turns even with AltGr" {
+  set_time_limit(3m)
+  var visit = Visit()
+  tab = visit.tab
+  visit.keep_at([13, 26])
+  tab.click("Album")
+  tab.press("ctrl+alt+[")
+  expect visit.bar() == "Year 1 · 08:36, 1 of 2"
+
+  tab.hover("Remove")
+  wait(1s)
+  expect tab.count(css(".floating-panel")) == 1
+  tab.press("escape")
+  expect visit.bar() == "The rains, Year 1 · 09:12"
+}

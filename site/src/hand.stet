@@ -165,11 +165,6 @@ pub fn press_key(event: KeyEvent) {
     return
   }
 
-  // The prover can't show that "escape" is a valid shortcut, so it isn't among the commands.
-  if event.key == "Escape" and not event.repeat and not stage.shows_flat() {
-    return browsing.close()
-  }
-
   (width, height) = (stage.camera.width, stage.camera.height)
 
   // The bar's buttons have no use for the view's keys, so those count wherever the focus is.
@@ -177,8 +172,10 @@ pub fn press_key(event: KeyEvent) {
 
   commands = if stage.shows_flat() { flat_commands } else { album_commands }
 
-  // Shift may still be down from aiming.
-  match @listener.press(KeyEvent { ..event, shift: false }, commands) {
+  // Shift may still be down from aiming, and many keyboards need AltGr or Option for a bracket.
+  var plain = KeyEvent { ..event, shift: false }
+  if event.alt and event.key is "[" | "]" { (plain.alt, plain.ctrl) = (false, false) }
+  match @listener.press(plain, commands) {
     some(:pace(pace)) => if not event.repeat { stage.toggle(pace) }
     some(:shower) => {
       if event.repeat and @is_shower_key_stale { return }
