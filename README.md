@@ -29,6 +29,13 @@ A leaf is the whole flat at one instant, with that instant's ridges. Tiles keep 
 - **Save picture** downloads the whole leaf as a PNG of 1920 by 1152. **Remove** asks first, and then shows the next leaf, else the previous one, else the flat.
 - **Lasting.** The album outlasts a reload, and the browser's tabs share it. A leaf that the browser won't store is in the album for this visit only. A stored leaf that can't be read is left out.
 
+Where the browser refuses to store something:
+
+- A leaf that's in the album for this visit costs no stored leaf. The one that made room for it is back after a reload, unless another leaf has been stored since. Keep tries to store it again if the flat still looks the same.
+- If it can't be stored that a year's leaf is now kept by hand, Keep says "Kept for this visit only." in place of "Already in the album.", since a later visit or another tab may still let that leaf go.
+- Other tabs can't see an unstored leaf. If they store its twin, or fill the store by hand, this tab shows the twin or a 25th leaf rather than lose one.
+- If a leaf can't be erased, it stays, and the page says "The browser wouldn't remove it."
+
 These must always hold:
 
 - A leaf holds exactly the ridges and moments that the flat had when it was kept, whatever follows.
@@ -55,6 +62,12 @@ The water is kept in whole numbers, in site/src/flat.stet, and no other module c
 | **The hint never shows while the season's water covers half of the polygons or more** | That it does show at those two dusks, and that the page follows its rule |
 | **No shower makes the hint come or go.** It depends only on the time and the heights of the ground | That taps all over the picture while it shows mostly dry by 19:30 |
 | **The window is measured before any shower is called or the view is moved,** even before the first frame. This trusts the page's runtime | That the measure is right, and that the shower lands under the pointer |
+| **A leaf is taken with exactly the flat's ridges and moments,** and knows which polygons were under water. Its tiles' panes have those moments' skies, and no water | Storing it and reading it back, drawing it, and its title and captions |
+| **A year's leaf is taken on the very tick that the year turns,** at any pace and with any length of frame | That the page puts it in the album |
+| **A leaf is added exactly when the album has none like it, and has room or can make it.** Only the oldest that wasn't kept by hand makes room. There are never more than 24, unless all were kept by hand | Telling whether two leaves are alike, that Keep marks the twin, the order, and what Keep says |
+| **Adding a leaf, or hearing from another tab, alters no leaf and drops none that was kept by hand,** unless its own file has been erased or replaced | That tabs take turns, and each reads the store before it changes it |
+| **The page erases a stored leaf only if it read that leaf as not kept by hand, or once the viewer has agreed to a Remove.** This trusts the page's runtime | That it's the leaf that was asked about, that only vault.stet touches the store, and that no leaf is written over another |
+| **The world is moved on or rained on only after a check that no leaf is open.** This trusts the page's runtime | That Back restores the pace and the view, and that opening lets go of a shower |
 
 These are **only tested** too:
 
@@ -64,11 +77,14 @@ These are **only tested** too:
 - The picture, the caption and a shower agree on which polygon a place is in, right up to its ridges. The keys date and rain on the same tiles as the mouse.
 - A held key changes the pace once. Leaving the tab lets go of any shower or drag.
 - A shower falls within its radius, and most where it's pointed. After a pinch or a pan, the picture, the caption and showers all follow the view.
+- A leaf has the very pixels that its mosaic had at noon, and the same after a reload. The saved PNG matches the leaf in a window of its size, to within 1 in 255.
+- The album agrees with a plain list over random steps. Page tests try full storage, seven kinds of damage, and two tabs whose years end in the same frame. The run of 25 years is tested without the page.
+- Both bars fit windows from 360 pixels wide, with or without a touch screen.
 - Years 145, 4,321 and 1,000,000 have their flood, flamingos and mosaic, and the sky moves as finely after a million years as at first. No year after the fifth is drawn in a test.
 
 Whatever indexes, ranges and sums the compiler can't prove safe are **checked at run time**.
 
-The crystals' shapes, the meteors, the Milky Way and the birds' poses have only been looked at. A drag with the right button has only been tried in Chromium, since a test's tab can't make one. The page has been run only on Chromium's software GPU, so its frame rate on a real one isn't known.
+The crystals' shapes, the meteors, the Milky Way and the birds' poses have only been looked at. A drag with the right button has only been tried in Chromium, since a test's tab can't make one, and so has a browser that blocks storage altogether. A refused Remove hasn't been tried. The page has been run only on Chromium's software GPU, so its frame rate on a real one isn't known.
 
 ## Choices
 
@@ -77,6 +93,8 @@ The crystals' shapes, the meteors, the Milky Way and the birds' poses have only 
 - The clock lingers at twilight, so that dusk and dawn get their share of the mosaic.
 - The ground is seen from straight above, but the flamingos lean up the picture, so that their legs and reflections show.
 - Every visit begins with the same first year. Only the album is saved.
+- Each leaf is a file of its own in IndexedDB, and tabs take turns under one lock. It names its instant, from which its ridges are worked out again, so **a change to a year's ridges or to the sky would redraw old albums.** A test pins one site of the ridges.
+- A leaf's noon is clear, so no cloud shades its white salt. A damaged leaf is left in the store, and takes no place in the album.
 
 ## The code
 
@@ -88,6 +106,8 @@ It's all in site/src. Start with world.stet, which moves everything, and picture
 | The land, the rain and the birds | crust, relief, weather, flock, flamingo |
 | The sky, which is a function of a place and a moment | sky, daylight, clouds, stars, grain |
 | The rest of the picture | pane, salt, crystals, ripples, plumage, stroke |
+| The album's rules | leaf, album |
+| The album on the page | shelf, vault, browsing, souvenir |
 | The page | app, stage, pace, camera, hand, controls, captions |
 
-The page uses Stet's look, icons, tooltips and shortcuts, extra/gestures, and extra/zoomable's rules. It leaves out the `Zoomable` view, which enlarges markup and takes every drag as a pan. Here the GPU has to redraw at each scale, and a drag calls rain.
+The page uses Stet's look, icons, tooltips, shortcuts, toasts and dialog, extra/gestures, and extra/zoomable's rules. It leaves out the `Zoomable` view, which enlarges markup and takes every drag as a pan. Here the GPU has to redraw at each scale, and a drag calls rain. It also leaves out `storage.records`, which saves in the background, where the later of two tabs wins. The album has to know that one leaf is stored before it erases another, and that no tab has just kept that one by hand.
