@@ -84,7 +84,7 @@ These are **only tested** too:
 
 Whatever indexes, ranges and sums the compiler can't prove safe are **checked at run time**.
 
-The crystals' shapes, the meteors, the Milky Way and the birds' poses have only been looked at. A drag with the right button has only been tried in Chromium, since a test's tab can't make one, and so has a browser that blocks storage altogether. A refused Remove hasn't been tried. The page has been run only on Chromium's software GPU, so its frame rate on a real one isn't known.
+The crystals' shapes, the meteors, the Milky Way and the birds' poses have only been looked at. A drag with the right button has only been tried in Chromium, since a test's tab can't make one, and so have a real quota, and storage whose every call throws. A refused Remove and a frozen tab haven't been tried. The page has been run only on Chromium's software GPU, so its frame rate on a real one isn't known.
 
 ## Choices
 

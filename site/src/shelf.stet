@@ -14,7 +14,13 @@ var stored = List<Entry>()
 pub live is_busy = refresh.running or add.running or remove.running
 live other_tabs = storage.watch(vault.prefix, on.outside_change: refresh())
 
-task read_at_start { refresh() }
+// A tab that the browser has frozen in the background misses the other tabs' news.
+task read_on_showing {
+  loop {
+    if Window.is_visible() { refresh() }
+    await Window.wait_for(["visibilitychange"])
+  }
+}
 
 action refresh() {
   queue if running
