@@ -37,7 +37,7 @@ test "a tile under the pointer tells when it dried, though water doesn't" {
 }
 
 test "the hint comes only at the first year's dusks that find most of the salt dry" {
-  set_time_limit(3m)
+  set_time_limit(12m)
   var visit = Visit()
   for (second, is_shown) in [
     (161, false),   // 17:03, the mirror

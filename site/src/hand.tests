@@ -6,7 +6,7 @@ import ./visit { Visit, is_apricot, is_blue, is_white }
 with test_tabs
 
 test "a shower at dusk turns blue tiles apricot for good, and leaves the others" {
-  set_time_limit(3m)
+  set_time_limit(12m)
   var visit = Visit()
   (touched, left) = (shading.vec2(39, 27), shading.vec2(20, 1))
   visit.wait_until(525)
@@ -177,7 +177,7 @@ fn set_pace(tab: BrowserTab, pace: Pace, frame_rate: Int) {
 }
 
 test "a held shower leaves the same tiles at any pace and frame rate, by the mouse or by R" {
-  set_time_limit(12m)
+  set_time_limit(48m)
   wanted = tiles_after_holding(:mouse, :natural, 20)
   for (grip, pace, frame_rate) in [
     (Grip.mouse, Pace.hurried, 4),

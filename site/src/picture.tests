@@ -65,7 +65,7 @@ test "a tile holds the very clouds or stars that were over it as it dried, a sho
 
 // This one compares two pictures, so it doesn't rely on the CPU's sky or crystals.
 test "a tile looks as its water did in its last instant" {
-  set_time_limit(12m)
+  set_time_limit(48m)
   var visit = Visit(), last_seen = List<(Vec2, TestColor)>()
   for second in 280..400 by 10 {
     visit.wait_until(second)

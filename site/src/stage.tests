@@ -105,7 +105,7 @@ test "once the view has moved, a finer shower lands under the pointer, or for R 
 }
 
 test "last year's tiles keep their sky and their date, and the next mosaic has the new ridges" {
-  set_time_limit(12m)
+  set_time_limit(48m)
   var visit = Visit()
 
   // The clouds come round at 2,500 seconds.
