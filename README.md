@@ -7,17 +7,35 @@ The Uyuni salt flat from above, drawn in the browser by WebGPU. Rain fills the l
 | To | Do this |
 |-|-|
 | Call a shower, and give a spot another chance | Press or drag, or R for the middle. Hold, and it overflows downhill. It also puts up any flamingos that find somewhere else to land |
+| Catch this very sky, with a gust that dries a shower's water at once | G |
 | Pause, hurry, or run on to the next dusk | The buttons, or P, H and D |
-| Look closer, which also makes showers finer | The wheel, a pinch, or +, - and 0 |
+| Look closer, which also makes showers and gusts finer | The wheel, a pinch, or +, - and 0 |
 | Move about | Two fingers, a drag with Shift or the right button, or the arrows |
 | Learn when a tile dried | Rest the mouse on it |
-| Point without a mouse | Shift and the arrows move a ring. R rains there, and its tile tells when it dried. The mouse puts it away |
+| Point without a mouse | Shift and the arrows move a ring. R rains there, G blows there, and its tile tells when it dried. The mouse puts it away |
 | Keep the flat as it is now | Keep, or K |
 | Look at what's been kept | Album, or A |
 
 A hint says "A shower on dry salt now will dry under the sunset." It shows only in the first year, once the drying has begun, from 17:00 until 17:36, and only when the season's water has left more than half of the polygons dry. Water from called showers doesn't count. That makes two dusks, 402 and 525 seconds in.
 
 A shower on the season's water doesn't make that spot dry any sooner. And even on dry salt, a deep polygon that gathers its neighbors' runoff, or a held shower, can dry after the sunset.
+
+## Gusts
+
+**A question for the owner: should a gust dry the season's water too?** It doesn't now. Water always settles in the low ground, so a polygon below the water table is never dry, and that rule outranks the gust. There a gust takes only what showers have added, and leaves no tile. Under the flood, it dries nothing.
+
+G sends a gust. The puddles under it dry at once, into tiles of the sky that they were reflecting. Those look and read like any others, and Keep keeps them.
+
+- **Where.** It blows at the ring if that's showing, or else at the mouse if that's over the picture, or else at the middle of the window. It reaches the polygons that a shower called there would fall on. Tiles and white salt stay as they are.
+- **Rain.** It blows away the drops that showers have still to let fall on those polygons. Later rain or runoff wets them again, and so does a shower that's still being held, with a pointer or with R. A drop that's already drawn in the air has given its water, so it finishes its fall and wets nothing.
+- **When.** It works at any pace, even paused, and leaves the pace as it was. One press is one gust, however long the key is held. In the album, G does nothing.
+- **Its instant** is the tick that the bar reads, as a leaf's is. The water's sky also moves between ticks, so it may have been up to a twentieth of a second ahead.
+
+These must always hold:
+
+- A tile that a gust dries holds the sky of that instant, and is dated as the bar read.
+- A gust adds no water, and as it blows, it changes no polygon beyond its reach.
+- The same showers and gusts at the same moments give the same mosaic, at any pace.
 
 ## The album
 
