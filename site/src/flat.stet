@@ -110,6 +110,12 @@ pub fn Flat.rain_on(edit self, id: PolygonId, amount: Height) {
   @crest = max(@crest, @pans[id].surface)
 }
 
+// Takes away all that showers have left on a polygon. The season's water is one body with the brine
+// in the crust, so that stays.
+pub fn Flat.blow_dry(edit self, id: PolygonId) {
+  @pans[id] = @pans[id].filled_to(water_table(@now), @now)
+}
+
 // Lets each polygon that's too full spill toward its lowest neighbor.
 pub fn Flat.run_off(edit self) {
   claim @now == old @now and @crest == old @crest

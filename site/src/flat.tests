@@ -45,6 +45,24 @@ test "rain on a dry polygon gives it a new moment, and leaves its neighbor's alo
   expect flat.pans[id_at(50, 8)].shows(flat.now) == 7200
 }
 
+test "blowing dries a puddle at once, and leaves a tile, white salt and the season's water" {
+  var flat = slope()
+  run_until(edit flat, 1430)
+  (pool, shore, tile, salt) = (id_at(49, 7), id_at(50, 7), id_at(60, 7), id_at(70, 7))
+  flat.rain_on(tile, 50)
+
+  // The water table stands exactly at the shore's floor when the puddles are blown.
+  var later = copy flat
+  run_until(edit later, 7200)
+  for id in [pool, shore] { later.rain_on(id, 500) }
+  for id in [pool, shore, tile] { later.blow_dry(id) }
+  expect [pool, shore, tile].map(id => later.pans[id].depth()) == [120, 0, 0]
+  expect [pool, shore, tile].map(id => later.pans[id].moment_kept()) == [none, 7200, 6680]
+
+  for id in [tile, salt] { flat.blow_dry(id) }
+  expect [tile, salt].map(id => flat.pans[id].moment_kept()) == [1430, none]
+}
+
 test "a puddle lasts as long as its depth says, though higher water stands elsewhere" {
   var flat = slope()
   run_until(edit flat, 10_000)

@@ -39,6 +39,35 @@ test "every pace and every length of frame gives the same mosaic, showers and al
   }
 }
 
+// Gusts on a shore, on a shower that's still falling, and on the edge of a deep puddle.
+fn gusty_year(pace: Pace, frames: [F64]) -> World {
+  var world = World()
+  for (start, seconds, spot) in [(390, 3, vec2(40, 12)), (510, 1, vec2(20, 30))] {
+    watch(edit world, start, pace, frames)
+    world.call_shower(spot, 6)
+    watch(edit world, start + seconds, pace, frames)
+    world.send_gust(spot + vec2(2, 0), 6)
+  }
+
+  watch(edit world, 527, pace, frames, held: Shower { at: vec2(60, 20), radius: 3 })
+  world.send_gust(vec2(62, 20), 3)
+  watch(edit world, 600, pace, frames)
+  world
+}
+
+test "the same showers and gusts give the same mosaic at every pace and length of frame" {
+  set_time_limit(5m)
+  wanted = gusty_year(:natural, [0.05])
+  for second in [393, 511, 527] {
+    expect wanted.flat.pans.count(pan => pan.dried_at == second * 20) > 5
+  }
+
+  uneven: List<F64> = [0.0, 0.001, 0.25, 1.0 / 144.0, 0.049, 0.051, 0.1]
+  for pace in [Pace.natural, :hurried, :to_dusk] {
+    for frames in [uneven, [1.0 / 60.0]] { expect gusty_year(pace, frames).flat == wanted.flat }
+  }
+}
+
 type Frames = List<u8> where it.size <= 6
 
 test "frames of any length add up, and no time is lost between them" (frames_in_ms: Frames) {

@@ -1,4 +1,4 @@
-// The rain: the season's squalls, and the showers that the viewer calls.
+// The weather: the season's squalls, and the showers and gusts that the viewer calls.
 import random
 import shading { Vec2, noise, smoothstep, vec2 }
 import ./calendar { Tick, ticks_per_second }
@@ -31,9 +31,25 @@ pub spec fn Weather.has_shower(self) -> Bool {
 pub fn Weather.call_shower(edit self, at: Vec2, radius: F32, sites: [Vec2]) {
   middle = sites[crust.polygon_at(sites, at)]
   for id, edit due in @drops_due {
-    outward = (sites[id] - middle).length_squared() / (radius * radius)
+    outward = outwardness(sites[id], middle, radius)
     if outward < 1 { due = max(due, (13 - outward * 9).to_int_clamped(0, 13)) }
   }
+}
+
+// A gust dries the polygons that such a shower would fall on, and blows away their drops.
+pub fn Weather.send_gust(edit self, edit flat: Flat, at: Vec2, radius: F32, sites: [Vec2]) {
+  middle = sites[crust.polygon_at(sites, at)]
+  for id in 0..polygon_count {
+    if outwardness(sites[id], middle, radius) < 1 {
+      @drops_due[id] = 0
+      flat.blow_dry(id)
+    }
+  }
+}
+
+// This is 0.0 in the middle of a shower or a gust, and 1.0 at its rim.
+fn outwardness(site: Vec2, middle: Vec2, radius: F32) -> F32 {
+  (site - middle).length_squared() / (radius * radius)
 }
 
 pub fn Weather.tick(edit self, edit flat: Flat, sites: [Vec2]) {

@@ -54,6 +54,10 @@ pub fn World.call_shower(edit self, at: Vec2, radius: F32) {
   @flock.startle(at, radius, Pools(@crust, @flat))
 }
 
+pub fn World.send_gust(edit self, at: Vec2, radius: F32) {
+  @weather.send_gust(edit @flat, at, radius, @crust.sites)
+}
+
 // The water moves in whole ticks. The birds move at every frame, but by no more than a tick at
 // once. A shower that's `held` is called again after every tick, however many a frame has.
 pub fn World.advance(edit self, seconds: F64, held: Shower? = none) {

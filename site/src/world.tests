@@ -89,6 +89,43 @@ test "however the viewer rains, the water settles again, and no flamingo is left
   expect world.flat.is_settled()
 }
 
+test "a gust leaves the season's water, and its flamingos, as they were" {
+  set_time_limit(3m)
+  var world = World()
+  world.advance(each(60.0, 214.95, 403.0))
+  (before, spot) = (copy world, world.flock.birds[0].at)
+  world.send_gust(spot, 3.4)
+  expect world.flat == before.flat and world.flock == before.flock
+
+  world.call_shower(spot, 3.4)
+  world.advance(1.0)
+  level = water_table(world.flat.now)
+  expect world.pan_at(spot).surface > level
+  world.send_gust(spot, 3.4)
+  expect world.pan_at(spot).surface == level and world.pan_at(spot).is_wet()
+}
+
+test "later rain or runoff wets a gust's tile again" {
+  set_time_limit(2m)
+  var world = World()
+  world.advance(500.0)
+  spot = vec2(40, 10)
+  world.advance(4.0, held: Shower { at: spot, radius: 3 })
+
+  // So fine a gust leaves a hole among polygons that are over their ridges.
+  world.send_gust(spot, 0.01)
+  expect world.pan_at(spot).moment_kept() == 504 * 20
+  world.advance(0.05)
+  expect world.pan_at(spot).is_wet()
+
+  world.send_gust(spot, 30)
+  world.advance(10.0)
+  expect world.pan_at(spot).moment_kept() == 504 * 20 + 1
+  world.call_shower(spot, 3)
+  world.advance(2.0)
+  expect world.pan_at(spot).is_wet()
+}
+
 fn World.in_year(year: Int) -> World {
   crust = Crust.of_year(year)
   World { crust, flat: flat.white_in_year(year, crust.floors), weather: Weather(), flock: Flock() }
