@@ -19,7 +19,7 @@ import ./world { World }
 // A hidden tab gets no frames, and the world waits for it.
 const longest_frame_seconds = 0.25
 
-const flat_label = "The Uyuni salt flat, seen from above. Pools reflect the sky, and dry into a mosaic of it. Press anywhere, or press R, to call a shower. The arrow keys, + and - move the view. Shift and the arrow keys move a ring, which aims R and tells when its tile dried."
+const flat_label = "The Uyuni salt flat, seen from above. Pools reflect the sky, and dry into a mosaic of it. Press anywhere, or press R, to call a shower. Press G to send a gust, which dries a shower's water at once and keeps the sky that it was reflecting. The arrow keys, + and - move the view. Shift and the arrow keys move a ring, which aims R and G, and tells when its tile dried."
 const leaf_label = "A leaf of the album: the salt flat as it was kept. The arrow keys, + and - move the view. Shift and the arrow keys move a ring, which tells when its tile dried."
 
 // A point of the window is turned into a place on the flat only after the window has been measured.

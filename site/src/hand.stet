@@ -7,13 +7,14 @@ import ./browsing
 import ./pace { Pace }
 import ./stage
 
-type Wish = pace(Pace) | shower | keep | open_album | turn(leaves: Int) | close_album
+type Wish = pace(Pace) | shower | gust | keep | open_album | turn(leaves: Int) | close_album
 
 const flat_commands: List<Command<Wish>> = [
   Command { id: Wish.pace(:paused), label: "Pause", keys: "p" },
   Command { id: Wish.pace(:hurried), label: "Hurry", keys: "h" },
   Command { id: Wish.pace(:to_dusk), label: "To dusk", keys: "d" },
   Command { id: Wish.shower, label: "Rain", keys: "r" },
+  Command { id: Wish.gust, label: "Gust", keys: "g" },
   Command { id: Wish.keep, label: "Keep", keys: "k" },
   Command { id: Wish.open_album, label: "Album", keys: "a" },
 ]
@@ -182,6 +183,10 @@ pub fn press_key(event: KeyEvent) {
       (@is_shower_key_down, @is_shower_key_stale) = (true, false)
       at = in_window(@ring else middle)
       stage.call_shower(at.x, at.y)
+    }
+    some(:gust) => if not event.repeat {
+      at = @ring.map(in_window) else @hovering else in_window(middle)
+      stage.send_gust(at.x, at.y)
     }
     some(:keep) => if not event.repeat { stage.keep() }
     some(:open_album) => if not event.repeat { browsing.open() }

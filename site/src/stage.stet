@@ -73,3 +73,10 @@ pub fn call_shower(x: F64, y: F64) {
   @has_called_shower = true
   if @pace == :paused { @pace = :natural }
 }
+
+// Sends a gust at this point of the window. Its reach is a shower's, and it needs no time to pass.
+pub fn send_gust(x: F64, y: F64) {
+  if not shows_flat() { return }
+  reach = shower_under(x, y)
+  @world.send_gust(reach.at, reach.radius)
+}

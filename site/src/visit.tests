@@ -6,21 +6,25 @@ import ./lattice { PolygonId }
 import ./pan { Pan }
 import ./world { World }
 
-// The window has the flat's own shape, so it shows all of it.
-const pixels_per_step: F32 = 8
-
 // `twin` is a world that's kept in step with the page's, and says where to look. A test that moves
 // the view says where it should now be, by its `zoom` and the place at its top left `corner`.
-pub data Visit { tab: BrowserTab, twin: World, corner: Vec2 = vec2(0, 0), zoom: F32 = 1 }
+pub data Visit {
+  tab: BrowserTab,
+  twin: World,
+  pixels_per_step: F32,
+  corner: Vec2 = vec2(0, 0),
+  zoom: F32 = 1,
+}
 
-pub fn Visit.new(has_touch_screen: Bool = false) -> Visit {
+// The window has the flat's own shape, so it shows all of it.
+pub fn Visit.new(has_touch_screen: Bool = false, pixels_per_step: Int = 8) -> Visit {
   tab = open_blank_tab()
   if has_touch_screen { tab.add_touch_screen() }
   tab.add_gpu()
-  tab.resize(640, 384)
+  tab.resize(80 * pixels_per_step, 48 * pixels_per_step)
   tab.set_frame_rate(4)
   tab.visit("/")
-  var visit = Visit { tab, twin: World() }
+  var visit = Visit { tab, twin: World(), pixels_per_step: F32(pixels_per_step) }
   visit.wait_until(1, draws: false)
   visit
 }
@@ -40,7 +44,7 @@ pub fn Visit.wait_until(edit self, second: Int, draws: Bool = true) {
   @twin.advance(F64(seconds))
 }
 
-pub fn Visit.pixel_width(self) -> F32 { 1 / (pixels_per_step * @zoom) }
+pub fn Visit.pixel_width(self) -> F32 { 1 / (@pixels_per_step * @zoom) }
 
 fn Visit.in_window(self, at: Vec2) -> (F64, F64) {
   point = (at - @corner) / @pixel_width()
