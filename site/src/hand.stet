@@ -186,7 +186,7 @@ pub fn press_key(event: KeyEvent) {
     }
     some(:gust) => if not event.repeat {
       at = @ring.map(in_window) else @hovering else in_window(middle)
-      stage.send_gust(at.x, at.y)
+      stage.send_gust(at.x, at.y, held_shower())
     }
     some(:keep) => if not event.repeat { stage.keep() }
     some(:open_album) => if not event.repeat { browsing.open() }
@@ -196,5 +196,8 @@ pub fn press_key(event: KeyEvent) {
   }
 }
 
-// Any key counts, since a Mac doesn't report R's release while Command is down.
-pub fn lift_key() { @is_shower_key_down = false }
+// Any key counts, since a Mac doesn't report R's release while Command is down. But G doesn't, as a
+// held shower goes on through a gust.
+pub fn lift_key(event: KeyEvent) {
+  if shortcuts.keys_of(KeyEvent { ..event, shift: false }) != "g" { @is_shower_key_down = false }
+}

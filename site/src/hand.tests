@@ -136,8 +136,13 @@ test "a shower that's held as the tab is left has stopped when the viewer comes 
 type Grip = mouse | key
 
 // Holds a shower on the middle of the mosaic for ten of the world's seconds, and gives the captions
-// of a row of tiles there once they've dried.
-fn tiles_after_holding(grip: Grip, pace: Pace, frame_rate: Int) -> List<Text> {
+// of a row of tiles there once they've dried. Any gust comes halfway.
+fn tiles_after_holding(
+  grip: Grip,
+  pace: Pace,
+  frame_rate: Int,
+  has_gust: Bool = false,
+) -> List<Text> {
   var visit = Visit()
   visit.wait_until(495, draws: false)
   visit.point_at(shading.vec2(40, 24))
@@ -147,6 +152,11 @@ fn tiles_after_holding(grip: Grip, pace: Pace, frame_rate: Int) -> List<Text> {
   if grip == :key { tab.key_down("r") } else { tab.pointer_down() }
   wait(half)
   if grip == :key { tab.key_repeat("r") }
+  if has_gust {
+    tab.press("g")
+    expect tab.texts(css(".kept")) == ["Dried at 12:00, year 1"]
+  }
+
   wait(half)
   if grip == :key { tab.key_up("r") } else { tab.pointer_up() }
   set_pace(tab, :natural, 4)
@@ -186,5 +196,18 @@ test "a held shower leaves the same tiles at any pace and frame rate, by the mou
     (:key, :hurried, 20),
   ] {
     expect tiles_after_holding(grip, pace, frame_rate) == wanted
+  }
+}
+
+test "a held shower goes on after a gust, and alike at any pace, by the mouse or by R" {
+  set_time_limit(48m)
+  wanted = tiles_after_holding(:mouse, :natural, 4, has_gust: true)
+  expect wanted[6] > "Dried at 13:00, year 1"
+  for (grip, pace, frame_rate) in [
+    (Grip.key, Pace.natural, 4),
+    (:key, :hurried, 20),
+    (:mouse, :to_dusk, 20),
+  ] {
+    expect tiles_after_holding(grip, pace, frame_rate, has_gust: true) == wanted
   }
 }

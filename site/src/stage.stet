@@ -75,8 +75,11 @@ pub fn call_shower(x: F64, y: F64) {
 }
 
 // Sends a gust at this point of the window. Its reach is a shower's, and it needs no time to pass.
-pub fn send_gust(x: F64, y: F64) {
+pub fn send_gust(x: F64, y: F64, held: Vec2<F64>?) {
+  claim before World.send_gust(_, _, _) { last shows_flat returned true }
+  claim before World.call_shower(_, _, _) { last shows_flat returned true }
+
   if not shows_flat() { return }
   reach = shower_under(x, y)
-  @world.send_gust(reach.at, reach.radius)
+  @world.send_gust(reach.at, reach.radius, held: held.map(at => shower_under(at.x, at.y)))
 }

@@ -54,8 +54,11 @@ pub fn World.call_shower(edit self, at: Vec2, radius: F32) {
   @flock.startle(at, radius, Pools(@crust, @flat))
 }
 
-pub fn World.send_gust(edit self, at: Vec2, radius: F32) {
+// A shower that's `held` is called again at once. Otherwise its next drops would depend on whether a
+// frame or a key's repeat happened to call it before the next tick.
+pub fn World.send_gust(edit self, at: Vec2, radius: F32, held: Shower? = none) {
   @weather.send_gust(edit @flat, at, radius, @crust.sites)
+  if held is some(shower) { @call_shower(shower.at, shower.radius) }
 }
 
 // The water moves in whole ticks. The birds move at every frame, but by no more than a tick at
