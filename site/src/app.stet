@@ -94,6 +94,7 @@ view Page() {
       role="img"
       aria-label={if stage.opened is none { flat_label } else { leaf_label }}
       on.mount={@screen = element}
+      on.pointerenter={hand.track_mouse(event)}
       on.pointerdown={hand.press(event)}
       on.pointermove={
         measure()
@@ -104,7 +105,7 @@ view Page() {
         hand.lift(event)
       }
       on.pointercancel={hand.cancel(event)}
-      on.pointerleave={hand.leave()}
+      on.pointerleave={hand.leave(event)}
       on.wheel.prevent={
         measure()
         hand.turn_wheel(event)

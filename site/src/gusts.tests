@@ -109,6 +109,47 @@ test "G blows at the ring, though the mouse is over the picture" {
   }
 }
 
+type Mouse = on_the_bar | dragged_out | resting_through_a_tap | resting_through_a_reload
+
+test "G blows at the mouse just while that's over the picture, however it came or went" {
+  set_time_limit(12m)
+  var visit = Visit()
+  (tab, canvas, mouse) = (visit.tab, css("canvas"), each(Mouse.all))
+  tab.press("r")
+  visit.tap(left_spot)
+  visit.wait_until(3, draws: false)
+  tab.press("p")
+  match mouse {
+    :on_the_bar => tab.hover("Keep")
+    :dragged_out => {
+      tab.key_down("shift")
+      tab.pointer_down()
+      tab.key_up("shift")
+
+      // A test's pointer can't leave the window, so the window leaves it.
+      tab.resize(150, 90)
+    }
+    :resting_through_a_tap => {
+      tab.finger_down(canvas, 500.0, 50.0)
+      tab.finger_up()
+    }
+    :resting_through_a_reload => {
+      tab.reload()
+      wait(1s)
+      tab.press("r")
+      tab.pointer_down()
+      tab.pointer_up()
+      wait(2s)
+    }
+  }
+
+  tab.press("g")
+  tab.resize(640, 384)
+  is_over = mouse is :resting_through_a_tap | :resting_through_a_reload
+  expect (visit.caption_at(left_spot) is not none) == is_over
+  expect (visit.caption_at(the_middle) is none) == is_over
+}
+
 test "looking closer makes a gust finer" {
   set_time_limit(12m)
   var visit = visit_at_dusk()

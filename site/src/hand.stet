@@ -45,7 +45,10 @@ var is_shower_key_down = false
 // R may still be down after the album has let go of its shower, and its repeats don't call another.
 var is_shower_key_stale = false
 
-// Where the mouse is, while it's over the picture.
+// Where the mouse is, while it's over the picture, or has been dragged out of the window.
+var mouse: Vec2<F64>? = none
+
+// The same, but only once it has moved, and until a finger lifts. This is where a tile is dated.
 var hovering: Vec2<F64>? = none
 
 // The ring that the keys aim with, in shares of the window. Using a pointer puts it away.
@@ -97,14 +100,22 @@ pub fn press(event: PointerEvent) {
   }
 }
 
+pub fn track_mouse(event: PointerEvent) {
+  if not event.touch { @mouse = vec2(event.x, event.y) }
+}
+
 pub fn move(event: PointerEvent) {
+  track_mouse(event)
   @ring = none
   if not event.touch { (@hovering, @tapped) = (some(vec2(event.x, event.y)), none) }
   motion = @pointers.move(event) else return
   if edit @brush is some(held) { held.at = vec2(event.x, event.y) } else { stage.look(motion) }
 }
 
-pub fn leave() { @hovering = none }
+pub fn leave(event: PointerEvent) {
+  if not event.touch { @mouse = none }
+  @hovering = none
+}
 
 // The page calls this at each frame.
 pub fn hold(seconds: F64) {
@@ -117,6 +128,12 @@ pub fn hold(seconds: F64) {
 pub fn held_shower() -> Vec2<F64>? {
   if @brush is some(held) and held.is_raining { return held.at }
   if @is_shower_key_down { in_window(@ring else middle) } else { none }
+}
+
+fn gust_aim() -> Vec2<F64> {
+  if @ring is some(shares) { return in_window(shares) }
+  (width, height) = (stage.camera.width, stage.camera.height)
+  if @mouse is some(at) and 0.0 <= at.x < width and 0.0 <= at.y < height { at } else { in_window(middle) }
 }
 
 fn in_window(shares: Vec2<F64>) -> Vec2<F64> {
@@ -185,7 +202,7 @@ pub fn press_key(event: KeyEvent) {
       stage.call_shower(at.x, at.y)
     }
     some(:gust) => if not event.repeat {
-      at = @ring.map(in_window) else @hovering else in_window(middle)
+      at = gust_aim()
       stage.send_gust(at.x, at.y, held_shower())
     }
     some(:keep) => if not event.repeat { stage.keep() }
