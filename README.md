@@ -66,7 +66,7 @@ The water is kept in whole numbers, in site/src/flat.stet, and no other module c
 
 | Proved | Where the proof stops, and tests take over |
 |-|-|
-| **A dry polygon holds exactly the moment it dried, until water covers it again.** No passing of time, rain elsewhere or runoff changes that moment. At first, no polygon holds one | That the page keeps one world, and moves it on at each frame |
+| **A dry polygon holds exactly the moment it dried, until water covers it again.** No passing of time, rain elsewhere, runoff or gust changes that moment. At first, no polygon holds one | That the page keeps one world, and moves it on at each frame |
 | **A tile's pane has the sky of that moment,** and no water, whatever the time. Its caption is given that moment too | Finding the right polygon, working out the sky, drawing it, and wording the caption |
 | **The water table rises all through the rains, and falls all through the drying,** with no jump, in every year | When each season begins, and what the clock says |
 | **Water fills the low ground.** Every polygon below the water table is always filled at least up to it, and time alone raises no water above it | That each year's ground has hollows |
@@ -74,26 +74,29 @@ The water is kept in whole numbers, in site/src/flat.stet, and no other module c
 | **Water settles.** Once the showers stop, the limit on their water's height falls at every tick until it meets the water table. Then all the water is level, no dry polygon lies as low as a wet one, and time alone keeps it so | That a shower does stop |
 | **Runoff neither makes nor loses water, and never lifts it.** No more water stands above any height than before. A polygon that gains is left below an overfull neighbor, and one that loses keeps what its ridges hold | That the lattice's neighbors lie near each other in the picture. About one pair in forty shares no ridge, so runoff can cross the corner of a dry tile |
 | **Runoff does run.** If any polygon's water stands 1.2 mm above both its ridges and a neighbor, some water ends lower. Otherwise none moves | That every such polygon spills, how much, into which neighbor, and that the world calls for runoff |
+| **A gust turns each puddle in its reach into a tile of that very tick,** and lowers any other water there to the water table. It adds no water, takes no time, and changes no polygon beyond its reach | Where it blows, that the bar and the caption read alike, and drawing the tile |
+| **A gust reaches exactly the polygons that a shower of that place and radius would fall on,** and leaves no drops still to fall there, unless a held shower reaches them | That the page gives both the same radius, that their shared measure of distance is right, and that later rain or runoff wets them |
 | **The ridges move only while the whole flat is under water,** so no mosaic is broken up. The water always lies on the heights that go with the drawn ridges | That they move 215 seconds into each year, and to a new shape |
 | **Until a shower is called, each tile holds a tick at which the water table fell to its floor,** at any pace and with any length of frame | That frames lose no time, and the mosaic after showers |
-| **No flamingo stands on dry salt** | That any come, land or leave, and that the polygon found under one is the one that's drawn there |
+| **No flamingo stands on dry salt,** even after a gust | That any come, land or leave, and that the polygon found under one is the one that's drawn there |
 | **The hint never shows while the season's water covers half of the polygons or more** | That it does show at those two dusks, and that the page follows its rule |
 | **No shower makes the hint come or go.** It depends only on the time and the heights of the ground | That taps all over the picture while it shows mostly dry by 19:30 |
-| **The window is measured before any shower is called or the view is moved,** even before the first frame. This trusts the page's runtime | That the measure is right, and that the shower lands under the pointer |
+| **The window is measured before any shower or gust is called or the view is moved,** even before the first frame. This trusts the page's runtime | That the measure is right, and that the shower lands under the pointer |
 | **A leaf is taken with exactly the flat's ridges and moments,** and knows which polygons were under water. Its tiles' panes have those moments' skies, and no water | Storing it and reading it back, drawing it, and its title and captions |
 | **A year's leaf is taken on the very tick that the year turns,** at any pace and with any length of frame | That the page puts it in the album |
 | **A leaf is added exactly when the album has none like it, and has room or can make it.** Only the oldest that wasn't kept by hand makes room. There are never more than 24, unless all were kept by hand | Telling whether two leaves are alike, that Keep marks the twin, the order, and what Keep says |
 | **Adding a leaf, or hearing from another tab, alters no leaf and drops none that was kept by hand,** unless its own file has been erased or replaced | That tabs take turns, and each reads the store before it changes it |
 | **The page erases a stored leaf only if it read that leaf as not kept by hand, or once the viewer has agreed to a Remove.** This trusts the page's runtime | That it's the leaf that was asked about, that only vault.stet touches the store, and that no leaf is written over another |
-| **The world is moved on or rained on only after a check that no leaf is open.** This trusts the page's runtime | That Back restores the pace and the view, and that opening lets go of a shower |
+| **The world is moved on, rained on or blown on only after a check that no leaf is open.** This trusts the page's runtime | That Back restores the pace and the view, and that opening lets go of a shower |
 
 These are **only tested** too:
 
 - **All standing water reflects one sky, and a tile keeps the very clouds or stars that it dried under.** Tests work out the sky on the CPU, and compare samples of the picture's pixels with it, to within 2 in 255 and a hundredth of a polygon: in separate pools, in showers' puddles, and in tiles of two years. They share the sky's own formulas, and leave out pixels near a ridge, a bird or a ripple, or behind a falling drop. Another compares tiles with their water in its last instant.
 - Other tests of pixels find white salt, pools in the low ground, no seam across the flood, clouds, a rainbow, sunset, stars, rain, ripples, and flamingos with their reflections. They also find that tiles' middles are exactly the same at noon and at midnight. The ridges, and the shadows of ridges and birds, belong to the present.
 - Showers that are called at the same ticks give the same mosaic at every pace, and with long, short or uneven frames. So does a shower that's held still between the same ticks, with the mouse or with R.
+- So do showers and gusts together, including a gust on a held shower. A gust's tiles are drawn with their instant's sky while time is paused, and read the same in a leaf after a reload.
 - The picture, the caption and a shower agree on which polygon a place is in, right up to its ridges. The keys date and rain on the same tiles as the mouse.
-- A held key changes the pace once. Leaving the tab lets go of any shower or drag.
+- A held key changes the pace once, or sends one gust. A gust leaves the pace and the greeting alone. Leaving the tab lets go of any shower or drag.
 - A shower falls within its radius, and most where it's pointed. After a pinch or a pan, the picture, the caption and showers all follow the view.
 - A leaf has the very pixels that its mosaic had at noon, and the same after a reload. The saved PNG matches the leaf in a window of its size, to within 1 in 255.
 - The album agrees with a plain list over random steps. Page tests try full storage, seven kinds of damage, and two tabs whose years end in the same frame. The run of 25 years is tested without the page.

@@ -113,7 +113,23 @@ pub fn Flat.rain_on(edit self, id: PolygonId, amount: Height) {
 // Takes away all that showers have left on a polygon. The season's water is one body with the brine
 // in the crust, so that stays.
 pub fn Flat.blow_dry(edit self, id: PolygonId) {
+  claim @now == old @now and @crest == old @crest
+  claim is_blown_dry(old @pans[id], @pans[id], @now)
+  claim every other in 0..polygon_count { other == id or @pans[other] == (old @pans)[other] }
+
   @pans[id] = @pans[id].filled_to(water_table(@now), @now)
+}
+
+// A puddle becomes a tile of the present, and the season's water is left at its own level. A tile
+// or white salt is untouched.
+pub spec fn is_blown_dry(before: Pan, after: Pan, now: Tick) -> Bool {
+  if before.surface == before.floor {
+    after == before
+  } else if before.floor >= water_table(now) {
+    after == Pan { ..before, surface: before.floor, dried_at: now }
+  } else {
+    after == Pan { ..before, surface: water_table(now) }
+  }
 }
 
 // Lets each polygon that's too full spill toward its lowest neighbor.

@@ -133,7 +133,11 @@ pub fn held_shower() -> Vec2<F64>? {
 fn gust_aim() -> Vec2<F64> {
   if @ring is some(shares) { return in_window(shares) }
   (width, height) = (stage.camera.width, stage.camera.height)
-  if @mouse is some(at) and 0.0 <= at.x < width and 0.0 <= at.y < height { at } else { in_window(middle) }
+  if @mouse is some(at) and 0.0 <= at.x < width and 0.0 <= at.y < height {
+    at
+  } else {
+    in_window(middle)
+  }
 }
 
 fn in_window(shares: Vec2<F64>) -> Vec2<F64> {

@@ -3,8 +3,8 @@ import random
 import shading { Vec2, noise, smoothstep, vec2 }
 import ./calendar { Tick, ticks_per_second }
 import ./crust
-import ./flat { Flat, keeps_its_moment }
-import ./lattice { polygon_count }
+import ./flat { Flat, is_blown_dry, keeps_its_moment }
+import ./lattice { PolygonId, polygon_count }
 
 // How much one drop of a shower deepens its polygon.
 const drop_depth = 100
@@ -26,18 +26,44 @@ pub spec fn Weather.has_shower(self) -> Bool {
   any due in @drops_due { due > 0 }
 }
 
+pub spec fn Weather.has_shower_on(self, id: PolygonId) -> Bool { @drops_due[id] > 0 }
+
+// Whether a shower or a gust at this place reaches a polygon.
+pub spec fn reaches(at: Vec2, radius: F32, sites: [Vec2], id: PolygonId) -> Bool {
+  outwardness(sites[id], sites[crust.polygon_at(sites, at)], radius) < 1
+}
+
 // A shower is heaviest in the middle, so its pool dries from the rim inward, in rings of its own.
 // The polygon that's pointed at gets the most, however small the radius.
 pub fn Weather.call_shower(edit self, at: Vec2, radius: F32, sites: [Vec2]) {
+  claim every id in 0..polygon_count {
+    @has_shower_on(id) == (old @has_shower_on(id) or reaches(at, radius, sites, id))
+  }
+
   middle = sites[crust.polygon_at(sites, at)]
   for id, edit due in @drops_due {
     outward = outwardness(sites[id], middle, radius)
-    if outward < 1 { due = max(due, (13 - outward * 9).to_int_clamped(0, 13)) }
+    if outward < 1 { due = max(due, drops_at(outward)) }
   }
+}
+
+fn drops_at(outward: F32) -> Size {
+  claim if outward < 1 { result > 0 }
+
+  (13 - outward * 9).to_int_clamped(0, 13)
 }
 
 // A gust dries the polygons that such a shower would fall on, and blows away their drops.
 pub fn Weather.send_gust(edit self, edit flat: Flat, at: Vec2, radius: F32, sites: [Vec2]) {
+  claim flat.now == old flat.now and flat.crest == old flat.crest
+  claim every id, pan in old flat.pans {
+    if reaches(at, radius, sites, id) {
+      is_blown_dry(pan, flat.pans[id], flat.now) and @drops_due[id] == 0
+    } else {
+      flat.pans[id] == pan and @drops_due[id] == (old @drops_due)[id]
+    }
+  }
+
   middle = sites[crust.polygon_at(sites, at)]
   for id in 0..polygon_count {
     if outwardness(sites[id], middle, radius) < 1 {

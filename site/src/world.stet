@@ -2,12 +2,12 @@
 import shading { Vec2 }
 import ./calendar { Tick, ticks_per_second, ticks_per_year, water_table }
 import ./crust { Crust }
-import ./flat { Flat, keeps_its_moment, soak_per_tick }
+import ./flat { Flat, is_blown_dry, keeps_its_moment, soak_per_tick }
 import ./flock { Flock, Pools }
 import ./lattice { polygon_count }
 import ./leaf { Leaf, Occasion }
 import ./pan { Pan }
-import ./weather { Weather }
+import ./weather { Weather, reaches }
 
 pub data Shower { at: Vec2, radius: F32 }
 
@@ -54,9 +54,31 @@ pub fn World.call_shower(edit self, at: Vec2, radius: F32) {
   @flock.startle(at, radius, Pools(@crust, @flat))
 }
 
-// A shower that's `held` is called again at once. Otherwise its next drops would depend on whether a
-// frame or a key's repeat happened to call it before the next tick.
+// A shower that's `held` is called again at once. Otherwise its next drops would depend on whether
+// a frame or a key's repeat happened to call it before the next tick.
 pub fn World.send_gust(edit self, at: Vec2, radius: F32, held: Shower? = none) {
+  claim @flat.now == old @flat.now and identical(@crust, old @crust)
+  claim every id, pan in old @flat.pans {
+    if reaches(at, radius, @crust.sites, id) {
+      is_blown_dry(pan, @flat.pans[id], @flat.now)
+    } else {
+      @flat.pans[id] == pan
+    }
+  }
+
+  // Drops are still to fall only beyond its reach, or from the shower that's held.
+  claim every id in 0..polygon_count {
+    @weather.has_shower_on(id)
+      == ((old @weather.has_shower_on(id) and not reaches(at, radius, @crust.sites, id))
+        or (held is some(shower) and reaches(shower.at, shower.radius, @crust.sites, id)))
+  }
+
+  // It adds no water, spoils no tile, and strands no bird.
+  claim every id, pan in old @flat.pans { @flat.pans[id].surface <= pan.surface }
+  claim every id, pan in old @flat.pans { keeps_its_moment(pan, @flat.pans[id], @flat.now) }
+  claim if old @strands_no_bird() { @strands_no_bird() }
+  claim if old @is_untouched() and held is none { @is_untouched() }
+
   @weather.send_gust(edit @flat, at, radius, @crust.sites)
   if held is some(shower) { @call_shower(shower.at, shower.radius) }
 }
@@ -112,9 +134,12 @@ spec fn World.is_untouched(self) -> Bool {
   }
 }
 
-// No flamingo stands on dry salt.
+// No flamingo stands on dry salt, or in a mere puddle that a gust could take from under it.
 spec fn World.strands_no_bird(self) -> Bool {
-  every bird in @flock.birds { bird.errand is not :wading or @pan_at(bird.at).is_wet() }
+  every bird in @flock.birds {
+    bird.errand is not :wading
+      or (@pan_at(bird.at).is_wet() and @pan_at(bird.at).floor < water_table(@flat.now))
+  }
 }
 
 fn World.tick(edit self) {
