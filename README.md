@@ -2,6 +2,8 @@
 
 The Uyuni salt flat from above, drawn in the browser by WebGPU. Rain fills the lowest of its five thousand polygons, and each becomes a pane of sky. The panes join, and flamingos wade through clouds, sunset and stars. Then the water falls, and each polygon crystallises with the last sky that it reflected, which leaves a mosaic ringed around the old pools. A year takes ten minutes, and each has new ridges and hollows.
 
+**A question for the owner: should a gust dry the season's water too?** It doesn't now. Water always settles in the low ground, so a polygon below the water table is never dry, and that rule outranks the gust. There a gust takes only what showers have added, and leaves no tile. Under the flood, it dries nothing.
+
     stet run    # serves it at http://127.0.0.1:8080
 
 | To | Do this |
@@ -22,11 +24,9 @@ A shower on the season's water doesn't make that spot dry any sooner. And even o
 
 ## Gusts
 
-**A question for the owner: should a gust dry the season's water too?** It doesn't now. Water always settles in the low ground, so a polygon below the water table is never dry, and that rule outranks the gust. There a gust takes only what showers have added, and leaves no tile. Under the flood, it dries nothing.
-
 G sends a gust. The puddles under it dry at once, into tiles of the sky that they were reflecting. Those look and read like any others, and Keep keeps them.
 
-- **Where.** It blows at the ring if that's showing, or else at the mouse if that's over the picture, or else at the middle of the window. It reaches the polygons that a shower called there would fall on. Tiles and white salt stay as they are.
+- **Where.** It blows at the ring if that's showing, or else at the mouse if that's over the picture, or else at the middle of the window. It reaches the polygons that a shower called there would fall on. Tiles, white salt and the season's water stay as they are.
 - **Rain.** It blows away the drops that showers have still to let fall on those polygons. Later rain or runoff wets them again, and so does a shower that's still being held, with a pointer or with R. A drop that's already drawn in the air has given its water, so it finishes its fall and wets nothing.
 - **When.** It works at any pace, even paused, and leaves the pace as it was. One press is one gust, however long the key is held. In the album, G does nothing.
 - **Its instant** is the tick that the bar reads, as a leaf's is. The water's sky also moves between ticks, so it may have been up to a twentieth of a second ahead.
@@ -94,7 +94,7 @@ These are **only tested** too:
 - **All standing water reflects one sky, and a tile keeps the very clouds or stars that it dried under.** Tests work out the sky on the CPU, and compare samples of the picture's pixels with it, to within 2 in 255 and a hundredth of a polygon: in separate pools, in showers' puddles, and in tiles of two years. They share the sky's own formulas, and leave out pixels near a ridge, a bird or a ripple, or behind a falling drop. Another compares tiles with their water in its last instant.
 - Other tests of pixels find white salt, pools in the low ground, no seam across the flood, clouds, a rainbow, sunset, stars, rain, ripples, and flamingos with their reflections. They also find that tiles' middles are exactly the same at noon and at midnight. The ridges, and the shadows of ridges and birds, belong to the present.
 - Showers that are called at the same ticks give the same mosaic at every pace, and with long, short or uneven frames. So does a shower that's held still between the same ticks, with the mouse or with R.
-- So do showers and gusts together, including a gust on a held shower. A gust's tiles are drawn with their instant's sky while time is paused, and read the same in a leaf after a reload.
+- Showers and gusts at the same ticks give the same mosaic at every pace too, even with a gust on a held shower. A gust's tiles are drawn with their instant's sky while time is paused, and read the same in a leaf after a reload.
 - The picture, the caption and a shower agree on which polygon a place is in, right up to its ridges. The keys date and rain on the same tiles as the mouse.
 - A held key changes the pace once, or sends one gust. A gust leaves the pace and the greeting alone. Leaving the tab lets go of any shower or drag.
 - A shower falls within its radius, and most where it's pointed. After a pinch or a pan, the picture, the caption and showers all follow the view.
