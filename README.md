@@ -62,38 +62,43 @@ These must always hold:
 
 ## Its rules
 
-The water is kept in whole numbers, in site/src/flat.stet, and no other module can change it. It moves in ticks, twenty to a second. These rules are **proved**, for every call that returns. It isn't proved that nothing panics.
+Time moves in ticks, twenty to a second. The *water table* is the level of the season's water, and a *puddle* is a shower's water on ground that the season's water doesn't cover. A *tile* is a polygon that has dried.
 
-| Proved | Where the proof stops, and tests take over |
+The rules on the left are **proved**. Three gaps are common to them:
+
+- Most are about the world and the album, and not about the page. That the page moves the world on at each frame, passes it each key and press, finds the right polygon, and draws and words what it holds, is only tested.
+- The three that begin "The page" trust Stet's runtime for pages.
+- It isn't proved that nothing panics or hangs.
+
+| Proved | Not proved |
 |-|-|
-| **A dry polygon holds exactly the moment it dried, until water covers it again.** No passing of time, rain elsewhere, runoff or gust changes that moment. At first, no polygon holds one | That the page keeps one world, and moves it on at each frame |
-| **A tile's pane has the sky of that moment,** and no water, whatever the time. Its caption is given that moment too | Finding the right polygon, working out the sky, drawing it, and wording the caption |
+| **A dry polygon holds exactly the moment it dried, until water covers it again.** At first, no polygon holds one | |
+| **A tile is given the sky of that moment to show,** and no water, whatever the time | What that sky looks like, and the tile's caption |
 | **The water table rises all through the rains, and falls all through the drying,** with no jump, in every year | When each season begins, and what the clock says |
-| **Water fills the low ground.** Every polygon below the water table is always filled at least up to it, and time alone raises no water above it | That each year's ground has hollows |
-| **A puddle sinks a millimeter a second,** whatever stands elsewhere, until it meets its floor or the water table. Left alone above the water table, it dries on the very tick that its depth gives | Rain and runoff change its depth, so when a shower's tiles dry is only tested |
-| **Water settles.** Once the showers stop, the limit on their water's height falls at every tick until it meets the water table. Then all the water is level, no dry polygon lies as low as a wet one, and time alone keeps it so | That a shower does stop |
-| **Runoff neither makes nor loses water, and never lifts it.** No more water stands above any height than before. A polygon that gains is left below an overfull neighbor, and one that loses keeps what its ridges hold | That the lattice's neighbors lie near each other in the picture. About one pair in forty shares no ridge, so runoff can cross the corner of a dry tile |
-| **Runoff does run.** If any polygon's water stands 1.2 mm above both its ridges and a neighbor, some water ends lower. Otherwise none moves | That every such polygon spills, how much, into which neighbor, and that the world calls for runoff |
-| **A gust turns each puddle in its reach into a tile of that very tick,** and lowers any other water there to the water table. It adds no water, takes no time, and changes no polygon beyond its reach | Where it blows, that the bar and the caption read alike, and drawing the tile |
-| **A gust reaches exactly the polygons that a shower of that place and radius would fall on,** and leaves no drops still to fall there, unless a held shower reaches them | That the page gives both the same radius, that their shared measure of distance is right, and that later rain or runoff wets them |
-| **The ridges move only while the whole flat is under water,** so no mosaic is broken up. The water always lies on the heights that go with the drawn ridges | That they move 215 seconds into each year, and to a new shape |
-| **Until a shower is called, each tile holds a tick at which the water table fell to its floor,** at any pace and with any length of frame | That frames lose no time, and the mosaic after showers |
-| **No flamingo stands on dry salt,** even after a gust | That any come, land or leave, and that the polygon found under one is the one that's drawn there |
-| **The hint never shows while the season's water covers half of the polygons or more** | That it does show at those two dusks, and that the page follows its rule |
-| **No shower makes the hint come or go.** It depends only on the time and the heights of the ground | That taps all over the picture while it shows mostly dry by 19:30 |
-| **The window is measured before any shower or gust is called or the view is moved,** even before the first frame. This trusts the page's runtime | That the measure is right, and that the shower lands under the pointer |
-| **A leaf is taken with exactly the flat's ridges and moments,** and knows which polygons were under water. Its tiles' panes have those moments' skies, and no water | Storing it and reading it back, drawing it, and its title and captions |
-| **A year's leaf is taken on the very tick that the year turns,** at any pace and with any length of frame | That the page puts it in the album |
-| **A leaf is added exactly when the album has none like it, and has room or can make it.** Only the oldest that wasn't kept by hand makes room. There are never more than 24, unless all were kept by hand | Telling whether two leaves are alike, that Keep marks the twin, the order, and what Keep says |
-| **Adding a leaf, or hearing from another tab, alters no leaf and drops none that was kept by hand,** unless its own file has been erased or replaced | That tabs take turns, and each reads the store before it changes it |
-| **The page erases a stored leaf only if it read that leaf as not kept by hand, or once the viewer has agreed to a Remove.** This trusts the page's runtime | That it's the leaf that was asked about, that only vault.stet touches the store, and that no leaf is written over another |
-| **The world is moved on, rained on or blown on only after a check that no leaf is open.** This trusts the page's runtime | That Back restores the pace and the view, and that opening lets go of a shower |
+| **Water fills the low ground.** Every polygon below the water table is filled at least up to it, and without showers no water stands above it | That each year's ground has hollows |
+| **A puddle that's left alone sinks a millimeter a second,** and dries on the very tick that its depth runs out | When a shower's tiles dry, since rain and runoff change their depth |
+| **Water settles.** Once the showers stop, their water sinks to the water table. Then all the water is level, and no dry polygon lies as low as a wet one, until the next shower | That a shower's drops do fall, and that they stop |
+| **Runoff neither makes nor loses water, and never runs uphill.** A polygon gains only beside a higher one that's overflowing, and none loses what its ridges hold | That neighbors touch in the picture. About one pair in forty doesn't, so runoff can cross the corner of a dry tile |
+| **Runoff does run.** If any polygon's water stands 1.2 mm above both its ridges and a neighbor, some water moves down. Otherwise none moves | That every such polygon spills, how much, into which neighbor, and that runoff is worked out at each tick |
+| **A gust turns each puddle in its reach into a tile of that very tick.** It leaves the season's water, and takes only what showers have added to that. It adds no water, takes no time, and changes no polygon beyond its reach | Where it blows, and that the tile is dated as the bar read |
+| **A gust has the reach of a shower of the same place and size,** and blows away the drops that are still to fall there. A held shower at once calls more | How far that is, that the page gives both the same size, and that later rain or runoff wets those tiles. The page can lose track of a held R (see REVIEWS.md) |
+| **The ridges move only while the whole flat is under water,** so no mosaic is broken up. The ground's heights change with them | That each year's shape is new |
+| **Until a shower is called, each tile holds a tick at which the water table fell to its floor,** at any pace and frame rate | That the same showers and gusts give the same mosaic at any pace, and that frames lose no time |
+| **No flamingo stands on dry salt,** even after a gust | That any come, land or leave |
+| **The hint never shows while the season's water covers half of the polygons or more,** and no shower makes it come or go | That it does show at its two dusks, and that following it mostly gives a sunset |
+| **The page measures the window before it calls a shower, sends a gust or moves the view,** even before the first frame | That the measure is right, and that the shower lands under the pointer |
+| **A leaf is taken with exactly the flat's ridges and moments,** and knows which polygons were under water. Each of its tiles is given its own moment's sky to show | Storing it and reading it back, and its title and captions |
+| **A year's leaf is taken on the very tick that the year turns,** at any pace and frame rate | That it's then put in the album |
+| **A leaf is added exactly when the album has none like it, and has room or can make it.** Adding it drops only the oldest that wasn't kept by hand, and only from a full album. There are never more than 24, unless all were kept by hand | Telling whether two leaves are alike, which is the oldest, that Keep makes a twin count as kept by hand, and what Keep says |
+| **Adding a leaf, or catching up with another tab, alters no leaf, and drops none that was kept by hand,** unless its stored copy has been erased or replaced | Telling whether that has happened, that tabs take turns, and that catching up keeps the leaves that weren't kept by hand |
+| **The page erases a stored leaf only if it read that leaf as not kept by hand, or once the viewer has agreed to a Remove** | That it erases the right leaf and no others, and that no leaf is written over another |
+| **The page checks that no leaf is open before it moves time on, calls a shower or sends a gust** | That Back restores the pace and the view, and that opening the album lets go of a shower |
 
 These are **only tested** too:
 
 - **All standing water reflects one sky, and a tile keeps the very clouds or stars that it dried under.** Tests work out the sky on the CPU, and compare samples of the picture's pixels with it, to within 2 in 255 and a hundredth of a polygon: in separate pools, in showers' puddles, and in tiles of two years. They share the sky's own formulas, and leave out pixels near a ridge, a bird or a ripple, or behind a falling drop. Another compares tiles with their water in its last instant.
 - Other tests of pixels find white salt, pools in the low ground, no seam across the flood, clouds, a rainbow, sunset, stars, rain, ripples, and flamingos with their reflections. They also find that tiles' middles are exactly the same at noon and at midnight. The ridges, and the shadows of ridges and birds, belong to the present.
-- Showers that are called at the same ticks give the same mosaic at every pace, and with long, short or uneven frames. So does a shower that's held still between the same ticks, with the mouse or with R.
+- Showers that are called at the same ticks give the same mosaic at every pace, and with long, short or uneven frames. So does a shower that's held still between the same ticks, with the mouse or with R, though pressing another key can end R's early (see REVIEWS.md).
 - Showers and gusts at the same ticks give the same mosaic at every pace too, even with a gust on a held shower. A gust's tiles are drawn with their instant's sky while time is paused, and read the same in a leaf after a reload.
 - The picture, the caption and a shower agree on which polygon a place is in, right up to its ridges. The keys date and rain on the same tiles as the mouse.
 - A held key changes the pace once, or sends one gust. A gust leaves the pace and the greeting alone. Leaving the tab lets go of any shower or drag.
@@ -119,7 +124,7 @@ The crystals' shapes, the meteors, the Milky Way and the birds' poses have only 
 
 ## The code
 
-It's all in site/src. Start with world.stet, which moves everything, and picture.stet, which draws it.
+It's all in site/src. Start with world.stet, which moves everything, and picture.stet, which draws it. The water is kept in whole numbers, in flat.stet, and no other module can change it. Only vault.stet touches the browser's storage.
 
 | Part | Files |
 |-|-|
