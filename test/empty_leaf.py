@@ -1,0 +1,32 @@
+#!/usr/bin/env python3
+"""A leaf whose file is empty on disk is left out, and is back once the file is."""
+import tempfile
+from support.chromium import Browser, Tab, expect_within, serve, stored_files
+
+address = serve()
+with tempfile.TemporaryDirectory(ignore_cleanup_errors=True) as profile:
+    with Browser(profile) as browser:
+        tab = Tab(browser, address)
+        for count, clock in enumerate(["08:36", "09:12", "09:48"], 1):
+            tab.run_until(clock)
+            tab.press("k")
+            expect_within(30, tab.messages, ["Kept."] * count)
+
+    file = stored_files(profile)[1]
+    whole = file.read_bytes()
+    file.write_bytes(b"")
+    with Browser(profile) as browser:
+        tab = Tab(browser, address)
+        tab.press("k")
+        tab.press("a")
+        expect_within(5, lambda: (tab.messages(), tab.place()), (["Kept."], "3 of 3"))
+
+        tab.load()
+        tab.press("a")
+        expect_within(5, tab.place, "3 of 3")
+
+    file.write_bytes(whole)
+    with Browser(profile) as browser:
+        tab = Tab(browser, address)
+        tab.press("a")
+        expect_within(5, tab.place, "4 of 4")
