@@ -151,6 +151,9 @@ class Tab:
         for kind in ["keyDown", "keyUp"]:
             self.call("Input.dispatchKeyEvent", type=kind, key=letter, code="Key" + letter.upper())
 
+    def click(self, selector):
+        self.run(f"document.querySelector({selector!r}).click()")
+
     def run_until(self, clock):
         """Steps the frames until the bar reads this time."""
         expect_within(120, lambda: self.run("stepFrame()") or self.bar()[-5:], clock)
