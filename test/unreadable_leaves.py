@@ -19,7 +19,7 @@ FAULTY_READS = """{
     const read = Blob.prototype[name]
     Blob.prototype[name] = async function () {
       const fate = window.fates[this.size]
-      if (fate == "slow") await after(300)
+      if (fate == "slow") await after(40)
       if (fate == "late") await after(6000)
       if (fate == "silent") await new Promise(() => {})
       if (fate == "refused") throw new DOMException("", "NotReadableError")
@@ -55,11 +55,17 @@ def visit_with(fates):
             tab.press(key)
         expect_within(5, lambda: tab.place().split()[-1], "24")
 
-        # The newest goes, so that the next visit can keep it again.
+        # The newest is removed for good, even if nothing can be read just then.
         for _ in fates:
             tab.press("]")
         tab.click("[aria-label=Remove]")
-        tab.click("dialog button:last-of-type")
+        tab.run("""
+            window.fates = new Proxy({}, { get: () => "refused" })
+            document.querySelector("dialog button:last-of-type").click()
+        """)
+        expect_within(5, tab.place, "Year 1 · 08:00")
+        tab.run("window.fates = {}")
+        tab.press("a")
         expect_within(5, tab.place, "23 of 23")
 
 

@@ -12,8 +12,8 @@ Entry is Json { is_saved = true }
 // `marked` is a leaf that was there already, and has only now been kept by hand.
 pub type Outcome = added(Entry) | marked(Entry) | already(Entry) | full
 
-// The oldest is first. It can have more than 24 only if this tab has kept leaves that the browser
-// wouldn't store, and another has then filled the store.
+// The oldest is first. It can have more than 24 only if the store was filled without a leaf that
+// was kept by hand: one that couldn't be read then, or one that the browser wouldn't store.
 pub type Album { pub readonly entries: List<Entry> }
   claim @entries.size <= 24 or @entries.all(entry => entry.is_kept_by_hand)
 

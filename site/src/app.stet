@@ -39,6 +39,9 @@ claim never uses World.send_gust except [stage.send_gust]
 claim never uses vault.erase except [shelf.make_room, shelf.discard]
 claim before shelf.discard(_) { dialog.confirm returned true }
 
+// The browser may never answer a read, so only one function reads files, and it has a time limit.
+claim never uses Files.read_text except [vault.read_in_time]
+
 var screen: HTMLCanvasElement? = none
 var has_gpu: Bool? = none
 

@@ -22,10 +22,24 @@ task read_on_showing {
   }
 }
 
+// Leaves that come back together share one refresh.
+task read_on_recovery {
+  run while vault.recoveries > 0
+  restart on vault.recoveries
+
+  await until not refresh.running
+  refresh()
+}
+
 action refresh() {
   queue if running
 
+  await vault.find_stuck()
   await vault.alone(() => _ = await catch_up())
+}
+
+pub fn look_for_left_out() {
+  if vault.has_left_out { refresh() }
 }
 
 pub action add(leaf: Leaf) {
@@ -85,9 +99,10 @@ fn make_room(gone: Entry) {
   _ = await vault.erase(gone.id)
 }
 
+// It erases the leaf even if that can't be read just now, since it would come back otherwise.
 fn discard(id: Str) {
   _ = await catch_up()
-  if @stored.any(entry => entry.id == id) and not await vault.erase(id) {
+  if not await vault.erase(id) and @stored.any(entry => entry.id == id) {
     return say("The browser wouldn't remove it.")
   }
 

@@ -6,6 +6,17 @@ import ./album { Entry }
 
 pub const prefix = "album/"
 
+const read_limit = 2s
+
+// The keys of the files that weren't read in time. Nothing waits for one again until it has been.
+var stuck = Set<Text>()
+
+// How often a stuck file has been read after all.
+pub var recoveries = 0
+
+// Whether the last `read_all` left out a leaf, for any reason.
+pub var has_left_out = false
+
 // Does this while nothing else, in any tab, is using the stored leaves, so what it has read stays
 // true.
 pub fn alone(work: fn()) {
@@ -16,14 +27,49 @@ pub fn alone(work: fn()) {
 
 // It's none if the browser refuses. A leaf that can't be read is left out, and left where it is.
 pub fn read_all() -> List<Entry>? {
+  files = try await read_files()
   var entries = List<Entry>()
-  for (key, file) in try await Storage.files(prefix) {
-    text = await Files.read_text(file) else continue
-    entry = json.try_decode<Entry>(text) else continue
+  for (key, text) in files {
+    entry = json.try_decode<Entry>(text else continue) else continue
     if key == prefix + entry.id { entries.push(entry) }
   }
 
+  @has_left_out = entries.size < files.size
   entries
+}
+
+// Called before `alone`, this spares the other tabs the wait for a file that's stuck.
+pub fn find_stuck() { _ = await read_files() }
+
+fn read_files() -> List<(Text, Text?)>? {
+  files = try await Storage.files(prefix)
+  await all_of(files, ((key, file)) => (key, await read_unless_stuck(key, file)))
+}
+
+fn read_unless_stuck(key: Str, file: File) -> Text? {
+  if not @stuck.has(key) { return await read_in_time(key, file) }
+  retry(key, file)
+  none
+}
+
+// Its text may be out of date by the time it comes, so that's left to the next `read_all`.
+action retry(key: Text, file: File) {
+  overlap if running
+
+  if await read_in_time(key, file) is not none and @stuck.swap_remove(key) { @recoveries += 1 }
+}
+
+// Chromium's read of a file that's empty on disk neither ends nor fails.
+fn read_in_time(key: Str, file: File) -> Text? {
+  await race(
+    () => await Files.read_text(file),
+    () => {
+      // It waits in parts, so that one long freeze of the page can't use up the limit.
+      for _ in 0..4 { await sleep(read_limit / 4) }
+      _ = @stuck.add(key)
+      none
+    },
+  )
 }
 
 // These two return whether it was done.

@@ -139,6 +139,21 @@ test "a damaged leaf is left out, however it's damaged, and the rest still open"
   expect still_stored(tab, 3) == [0, 1]
 }
 
+test "leaves that are left out aren't erased to make room, and are back even in a full album" {
+  set_time_limit(6m)
+  var visit = Visit()
+  tab = visit.tab
+  store_leaves(tab, List.filled_by(24, k => if k == 0 { :years_end } else { :keep }))
+  whole = tab.stored_file("album/1") else panic("it was just stored")
+  for key in ["album/0", "album/1"] { tab.store_file(key, "".bytes) }
+  visit.keep_at([13, 26, 39])
+  expect visit.messages() == ["The album is full."]
+  expect still_stored(tab, 24).size == 24 and visit.titles().size == 24
+
+  tab.store_file("album/1", whole.body)
+  expect visit.titles().size == 25
+}
+
 test "two tabs share their leaves, and each turns away from one that the other removes" {
   set_time_limit(6m)
   var first = Visit()
