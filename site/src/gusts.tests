@@ -2,23 +2,13 @@
 import shading { Vec2, vec2 }
 import test_tabs { css, wait }
 import ./reflections { expect_reflections }
-import ./visit { Visit, the_middle }
+import ./visit { Visit, dried_at, left_spot, the_middle, visit_at_dusk }
 
 with test_tabs
 
-// The points (672, 384), (320, 200) and (960, 200) of the window.
+// The points (672, 384) and (960, 200) of the window.
 const near_middle: Vec2 = vec2(42, 24)
-const left_spot: Vec2 = vec2(20, 12.5)
 const right_spot: Vec2 = vec2(60, 12.5)
-
-// It's 17:05, on the first mosaic.
-fn visit_at_dusk() -> Visit {
-  var visit = Visit(pixels_per_step: 16)
-  visit.wait_until(526, draws: false)
-  visit
-}
-
-fn dried_at(clock: Str) -> Text { "Dried at {clock}, year 1" }
 
 test "G dries a puddle at once and for good, where it would have dried later" {
   set_time_limit(12m)

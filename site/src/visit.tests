@@ -161,9 +161,19 @@ pub fn Visit.caption_at(self, at: Vec2) -> Text? {
   @tab.texts(css(".kept")).first()
 }
 
-// The middle of the flat, and the point (320, 16) of a window that's 1280 wide.
+pub fn dried_at(clock: Str) -> Text { "Dried at {clock}, year 1" }
+
+// The middle of the flat, and the points (320, 16) and (320, 200) of a window that's 1280 wide.
 pub const the_middle: Vec2 = vec2(40, 24)
 pub const the_top: Vec2 = vec2(20, 1)
+pub const left_spot: Vec2 = vec2(20, 12.5)
+
+// It's 17:05 on the first mosaic, 526 seconds in, and the window is 1280 by 768.
+pub fn visit_at_dusk() -> Visit {
+  var visit = Visit(pixels_per_step: 16)
+  visit.wait_until(526, draws: false)
+  visit
+}
 
 // Keeps a leaf at each of these seconds.
 pub fn Visit.keep_at(edit self, seconds: [Int]) {
