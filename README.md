@@ -22,6 +22,11 @@ A hint says "A shower on dry salt now will dry under the sunset." It shows only 
 
 A shower on the season's water doesn't make that spot dry any sooner. And even on dry salt, a deep polygon that gathers its neighbors' runoff, or a held shower, can dry after the sunset.
 
+## Held showers
+
+- **R's shower lasts until R is released,** whatever else is pressed, and beside any pointer's shower. Releasing Command ends it too, since a Mac can hide R's release then.
+- Leaving the tab or opening the album ends every held shower.
+
 ## Gusts
 
 G sends a gust. The puddles under it dry at once, into tiles of the sky that they were reflecting. Those look and read like any others, and Keep keeps them.
@@ -83,7 +88,7 @@ The rules on the left are **proved**. Three gaps are common to them:
 | **Runoff neither makes nor loses water, and never runs uphill.** A polygon gains only beside a higher one that's overflowing, and none loses what its ridges hold | That neighbors touch in the picture. About one pair in forty doesn't, so runoff can cross the corner of a dry tile |
 | **Runoff does run.** If any polygon's water stands 1.2 mm above both its ridges and a neighbor, some water moves down. Otherwise none moves | That every such polygon spills, how much, into which neighbor, and that runoff is worked out at each tick |
 | **A gust turns each puddle in its reach into a tile of that very tick.** It leaves the season's water, and takes only what showers have added to that. It adds no water, takes no time, and changes no polygon beyond its reach | Where it blows, and that the tile is dated as the bar read |
-| **A gust has the reach of a shower of the same place and size,** and blows away the drops that are still to fall there. A held shower at once calls more | How far that is, that the page gives both the same size, and that later rain or runoff wets those tiles. The page can lose track of a held R (see REVIEWS.md) |
+| **A gust has the reach of a shower of the same place and size,** and blows away the drops that are still to fall there. A held shower at once calls more | How far that is, that the page gives both the same size, and that later rain or runoff wets those tiles |
 | **The ridges move only while the whole flat is under water,** so no mosaic is broken up. The ground's heights change with them | That each year's shape is new |
 | **Until a shower is called, each tile holds a tick at which the water table fell to its floor,** at any pace and frame rate | That the same showers and gusts give the same mosaic at any pace, and that frames lose no time |
 | **No flamingo stands on dry salt,** even after a gust | That any come, land or leave |
@@ -100,7 +105,7 @@ These are **only tested** too:
 
 - **All standing water reflects one sky, and a tile keeps the very clouds or stars that it dried under.** Tests work out the sky on the CPU, and compare samples of the picture's pixels with it, to within 2 in 255 and a hundredth of a polygon: in separate pools, in showers' puddles, and in tiles of two years. They share the sky's own formulas, and leave out pixels near a ridge, a bird or a ripple, or behind a falling drop. Another compares tiles with their water in its last instant.
 - Other tests of pixels find white salt, pools in the low ground, no seam across the flood, clouds, a rainbow, sunset, stars, rain, ripples, and flamingos with their reflections. They also find that tiles' middles are exactly the same at noon and at midnight. The ridges, and the shadows of ridges and birds, belong to the present.
-- Showers that are called at the same ticks give the same mosaic at every pace, and with long, short or uneven frames. So does a shower that's held still between the same ticks, with the mouse or with R, though pressing another key can end R's early (see REVIEWS.md).
+- Showers that are called at the same ticks give the same mosaic at every pace, and with long, short or uneven frames. So does a shower that's held still between the same ticks, with the mouse or with R. Over random presses and releases, the page agrees with a plain model, tile for tile.
 - Showers and gusts at the same ticks give the same mosaic at every pace too, even with a gust on a held shower. A gust's tiles are drawn with their instant's sky while time is paused, and read the same in a leaf after a reload.
 - The picture, the caption and a shower agree on which polygon a place is in, right up to its ridges. The keys date and rain on the same tiles as the mouse.
 - A held key changes the pace once, or sends one gust. A gust leaves the pace and the greeting alone. Leaving the tab lets go of any shower or drag.

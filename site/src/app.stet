@@ -75,7 +75,7 @@ task play {
     graphics.resize_to_display(canvas)
     measure()
     hand.hold(seconds)
-    stage.advance(seconds, hand.held_shower())
+    stage.advance(seconds, hand.held_showers())
     if stage.opened is some(entry) {
       picture.draw_leaf(canvas, entry.leaf, browsing.sites, stage.camera.view(), noise)
     } else {

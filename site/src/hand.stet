@@ -40,7 +40,9 @@ data Brush { from: Vec2<F64>, at: Vec2<F64>, seconds_to_wait: F64, is_raining: B
 var listener = shortcuts.Listener()
 var pointers = gestures.Pointers()
 var brush: Brush? = none
-var is_shower_key_down = false
+
+// The key that's holding a shower.
+var shower_key: Text? = none
 
 // R may still be down after the album has let go of its shower, and its repeats don't call another.
 var is_shower_key_stale = false
@@ -86,7 +88,7 @@ pub fn start_over() {
 fn let_go() {
   @pointers = gestures.Pointers()
   @brush = none
-  @is_shower_key_down = false
+  @shower_key = none
 }
 
 pub fn press(event: PointerEvent) {
@@ -124,10 +126,12 @@ pub fn hold(seconds: F64) {
   if held.seconds_to_wait <= 0.0 { rain_along_brush() }
 }
 
-// The point of the window on which a shower is being held.
-pub fn held_shower() -> Vec2<F64>? {
-  if @brush is some(held) and held.is_raining { return held.at }
-  if @is_shower_key_down { in_window(@ring else middle) } else { none }
+// The points of the window on which showers are being held.
+pub fn held_showers() -> List<Vec2<F64>> {
+  var points = List<Vec2<F64>>()
+  if @brush is some(held) and held.is_raining { points.push(held.at) }
+  if @shower_key is not none { points.push(in_window(@ring else middle)) }
+  points
 }
 
 fn gust_aim() -> Vec2<F64> {
@@ -201,13 +205,13 @@ pub fn press_key(event: KeyEvent) {
     some(:pace(pace)) => if not event.repeat { stage.toggle(pace) }
     some(:shower) => {
       if event.repeat and @is_shower_key_stale { return }
-      (@is_shower_key_down, @is_shower_key_stale) = (true, false)
+      (@shower_key, @is_shower_key_stale) = (some(which_key(event)), false)
       at = in_window(@ring else middle)
       stage.call_shower(at.x, at.y)
     }
     some(:gust) => if not event.repeat {
       at = gust_aim()
-      stage.send_gust(at.x, at.y, held_shower())
+      stage.send_gust(at.x, at.y, held_showers())
     }
     some(:keep) => if not event.repeat { stage.keep() }
     some(:open_album) => if not event.repeat { browsing.open() }
@@ -217,8 +221,12 @@ pub fn press_key(event: KeyEvent) {
   }
 }
 
-// Any key counts, since a Mac doesn't report R's release while Command is down. But G doesn't, as a
-// held shower goes on through a gust.
+// Command counts too, since a Mac doesn't report R's release while that's down.
 pub fn lift_key(event: KeyEvent) {
-  if shortcuts.keys_of(KeyEvent { ..event, shift: false }) != "g" { @is_shower_key_down = false }
+  if @shower_key == which_key(event) or event.key == "Meta" { @shower_key = none }
+}
+
+// The letter that a key types can change while it's down, but only a real keyboard gives its place.
+fn which_key(event: KeyEvent) -> Text {
+  if event.code.is_empty() { event.key.lower_ascii() } else { event.code }
 }

@@ -13,7 +13,7 @@ pub table Pace | speed: F64 {
 pub const dusk_hour = 17.0
 
 // Moves the world on by this many of the viewer's seconds. A run to dusk ends when it gets there.
-pub fn Pace.run(edit self, edit world: World, seconds: F64, held: Shower? = none) {
+pub fn Pace.run(edit self, edit world: World, seconds: F64, held: [Shower] = []) {
   var span = seconds * @speed
   if self == :to_dusk {
     left = F64(next_dusk(world.flat.now) - world.flat.now) / F64(calendar.ticks_per_second)

@@ -1,7 +1,7 @@
 import shading { vec2 }
 
 // Watches until this second, with frames whose lengths go round this list. The last is cut short.
-fn watch(edit world: World, second: Int, chosen: Pace, frames: [F64], held: Shower? = none) {
+fn watch(edit world: World, second: Int, chosen: Pace, frames: [F64], held: [Shower] = []) {
   var pace = chosen, count = 0
   while world.flat.now < second * 20 {
     seconds_left = F64(second) + 0.025 - world.time() / 20.0
@@ -20,7 +20,7 @@ fn showered_year(pace: Pace, frames: [F64]) -> World {
     }
   }
 
-  watch(edit world, 527, pace, frames, held: Shower { at: vec2(60, 20), radius: 3 })
+  watch(edit world, 527, pace, frames, held: [Shower { at: vec2(60, 20), radius: 3 }])
   watch(edit world, 600, pace, frames)
   world
 }
@@ -49,7 +49,7 @@ fn gusty_year(pace: Pace, frames: [F64]) -> World {
     world.send_gust(spot + vec2(2, 0), 6)
   }
 
-  watch(edit world, 527, pace, frames, held: Shower { at: vec2(60, 20), radius: 3 })
+  watch(edit world, 527, pace, frames, held: [Shower { at: vec2(60, 20), radius: 3 }])
   world.send_gust(vec2(62, 20), 3)
   watch(edit world, 600, pace, frames)
   world

@@ -32,15 +32,15 @@ pub fn show_flat() {
   @opened = none
 }
 
-// `held` is the point of the window, if any, on which the viewer is holding a shower.
-pub fn advance(seconds: F64, held: Vec2<F64>?) {
+// `held` has the points of the window on which the viewer is holding showers.
+pub fn advance(seconds: F64, held: [Vec2<F64>]) {
   claim before World.advance(_, _) { last shows_flat returned true }
   claim before World.call_shower(_, _, _) { last shows_flat returned true }
 
   if not shows_flat() { return }
-  shower = held.map(at => shower_under(at.x, at.y))
+  showers = held.map(at => shower_under(at.x, at.y))
   year = calendar.year(@world.flat.now)
-  @pace.run(edit @world, seconds, held: shower)
+  @pace.run(edit @world, seconds, held: showers)
   if calendar.year(@world.flat.now) > year {
     shelf.add(@world.last_year else panic("a year has ended"))
   }
@@ -75,7 +75,7 @@ pub fn call_shower(x: F64, y: F64) {
 }
 
 // Sends a gust at this point of the window. Its reach is a shower's, and it needs no time to pass.
-pub fn send_gust(x: F64, y: F64, held: Vec2<F64>?) {
+pub fn send_gust(x: F64, y: F64, held: [Vec2<F64>]) {
   claim before World.send_gust(_, _, _) { last shows_flat returned true }
   claim before World.call_shower(_, _, _) { last shows_flat returned true }
 

@@ -56,7 +56,7 @@ pub fn World.call_shower(edit self, at: Vec2, radius: F32) {
 
 // A shower that's `held` is called again at once. Otherwise its next drops would depend on whether
 // a frame or a key's repeat happened to call it before the next tick.
-pub fn World.send_gust(edit self, at: Vec2, radius: F32, held: Shower? = none) {
+pub fn World.send_gust(edit self, at: Vec2, radius: F32, held: [Shower] = []) {
   claim @flat.now == old @flat.now and identical(@crust, old @crust)
   claim every id, pan in old @flat.pans {
     if reaches(at, radius, @crust.sites, id) {
@@ -70,22 +70,22 @@ pub fn World.send_gust(edit self, at: Vec2, radius: F32, held: Shower? = none) {
   claim every id in 0..polygon_count {
     @weather.has_shower_on(id)
       == ((old @weather.has_shower_on(id) and not reaches(at, radius, @crust.sites, id))
-        or (held is some(shower) and reaches(shower.at, shower.radius, @crust.sites, id)))
+        or held.any(shower => reaches(shower.at, shower.radius, @crust.sites, id)))
   }
 
   // It adds no water, spoils no tile, and strands no bird.
   claim every id, pan in old @flat.pans { @flat.pans[id].surface <= pan.surface }
   claim every id, pan in old @flat.pans { keeps_its_moment(pan, @flat.pans[id], @flat.now) }
   claim if old @strands_no_bird() { @strands_no_bird() }
-  claim if old @is_untouched() and held is none { @is_untouched() }
+  claim if old @is_untouched() and held.is_empty() { @is_untouched() }
 
   @weather.send_gust(edit @flat, at, radius, @crust.sites)
-  if held is some(shower) { @call_shower(shower.at, shower.radius) }
+  for shower in held { @call_shower(shower.at, shower.radius) }
 }
 
 // The water moves in whole ticks. The birds move at every frame, but by no more than a tick at
 // once. A shower that's `held` is called again after every tick, however many a frame has.
-pub fn World.advance(edit self, seconds: F64, held: Shower? = none) {
+pub fn World.advance(edit self, seconds: F64, held: [Shower] = []) {
   claim @flat.now >= old @flat.now
   claim keeps_its_tiles(old self, self)
   claim if old @strands_no_bird() { @strands_no_bird() }
@@ -96,7 +96,7 @@ pub fn World.advance(edit self, seconds: F64, held: Shower? = none) {
   }
 
   // Until a shower is called, no pace and no length of frame can change what a tile holds.
-  claim if old @is_untouched() and held is none { @is_untouched() }
+  claim if old @is_untouched() and held.is_empty() { @is_untouched() }
 
   var ticks_left = seconds * F64(ticks_per_second)
   while ticks_left > 0.0 {
@@ -106,7 +106,7 @@ pub fn World.advance(edit self, seconds: F64, held: Shower? = none) {
     if @spare >= 1.0 {
       @spare -= 1.0
       @tick()
-      if held is some(shower) { @call_shower(shower.at, shower.radius) }
+      for shower in held { @call_shower(shower.at, shower.radius) }
     }
 
     @flock.step(Pools(@crust, @flat), F32(part / F64(ticks_per_second)))

@@ -110,7 +110,7 @@ test "later rain or runoff wets a gust's tile again" {
   var world = World()
   world.advance(500.0)
   spot = vec2(40, 10)
-  world.advance(4.0, held: Shower { at: spot, radius: 3 })
+  world.advance(4.0, held: [Shower { at: spot, radius: 3 }])
 
   // So fine a gust leaves a hole among polygons that are over their ridges.
   world.send_gust(spot, 0.01)
