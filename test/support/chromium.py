@@ -87,6 +87,12 @@ class Browser:
             os.close(self.commands)
             os.close(self.replies)
 
+    def download_to(self, folder):
+        """Returns a function that gives the contents of each PNG that has been downloaded."""
+        self.call("Browser.setDownloadBehavior", behavior="allow", downloadPath=folder)
+        files = lambda: [file.read_bytes() for file in pathlib.Path(folder).glob("*.png")]
+        return lambda: [png for png in files() if b"IEND" in png[-8:]]
+
     def call(self, method, session=None, **params):
         self.count += 1
         command = {"id": self.count, "method": method, "params": params}
@@ -153,6 +159,9 @@ class Tab:
 
     def click(self, selector):
         self.run(f"document.querySelector({selector!r}).click()")
+
+    def can_save(self):
+        return len(self.texts("[aria-label='Save picture']:enabled")) == 1
 
     def run_until(self, clock):
         """Steps the frames until the bar reads this time."""
