@@ -49,7 +49,8 @@ A leaf is the whole flat at one instant, with that instant's ridges. Tiles keep 
 - **Keeping.** Keep adds a leaf titled as the bar reads, like "Year 1 · 12:24". Each year silently adds one titled like "Year 1", as the bar turns to the next. A leaf with the same ridges and tiles as one in the album isn't added, and Keep then makes that one count as kept by hand.
 - **Room.** The album holds 24 leaves. To make room, the oldest that wasn't kept by hand goes. If there's none, nothing is added.
 - **Looking.** Album opens the newest leaf, zoomed out and lit as at noon. Previous and Next, or [ and ], turn the leaves and keep the view. Zooming, moving and pointing work as on the flat, but a plain drag moves the view too, and a finger's tap dates its tile. Time stands still, and nothing calls rain. Back, A or Escape returns to the same moment, pace and view.
-- **Save picture** downloads the whole leaf as a PNG of 1920 by 1152. **Remove** asks first, and then shows the next leaf, else the previous one, else the flat.
+- **Save picture** downloads the whole leaf as a PNG of 1920 by 1152. If a save is cut short, as when the GPU is lost, the page says "The picture couldn't be saved."
+- **Remove** asks first, and then shows the next leaf, else the previous one, else the flat.
 - **Lasting.** The album outlasts a reload, and the browser's tabs share it. A leaf that the browser won't store is in the album for this visit only. Tabs take turns, so one that's frozen in the middle of a Keep holds up the album in the others until it wakes.
 - **A stored leaf that can't be read is left out,** and so is one whose file takes more than **two seconds** to read. A visit waits for such a file once, and then tries it in the background, so Keep and Album answer within five seconds. Leaving a leaf out never erases it. It's tried again at each Keep, Album and return to the tab, and is back once it can be read. If it was kept by hand, it's back even as a 25th leaf.
 
@@ -65,7 +66,7 @@ These must always hold:
 - A leaf holds exactly the ridges and moments that the flat had when it was kept, whatever follows.
 - Using the album never changes the flat.
 - A stored leaf that was kept by hand goes only when the viewer removes it.
-- A leaf that can't be read never stops the rest of the album.
+- A leaf that can't be read, or a save that fails, never stops the rest of the album.
 
 ## Its rules
 
@@ -112,7 +113,7 @@ These are **only tested** too:
 - A shower falls within its radius, and most where it's pointed. After a pinch or a pan, the picture, the caption and showers all follow the view.
 - A leaf has the very pixels that its mosaic had at noon, and the same after a reload. The saved PNG matches the leaf in a window of its size, to within 1 in 255.
 - The album agrees with a plain list over random steps. Page tests try full storage, seven kinds of damage, and two tabs whose years end in the same frame. The run of 25 years is tested without the page.
-- Scripts in test/ run the built page in Chromium, with a profile on disk. They empty, cut, zero or delete leaves' files, and make reads fail, come late or never end, with four tabs open. Keep and Album answer in five seconds, and the leaves come back.
+- Scripts in test/ run the built page in Chromium, with a profile on disk. They empty, cut, zero or delete leaves' files, and make reads fail, come late or never end, with four tabs open. Keep and Album answer in five seconds, and the leaves come back. Others lose the GPU at each stage of a save, and every click is answered.
 - Both bars fit windows from 360 pixels wide, with or without a touch screen.
 - Years 145, 4,321 and 1,000,000 have their flood, flamingos and mosaic, and the sky moves as finely after a million years as at first. No year after the fifth is drawn in a test.
 

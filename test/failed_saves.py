@@ -25,7 +25,7 @@ FAULTS = """{
 }"""
 
 with tempfile.TemporaryDirectory(ignore_cleanup_errors=True) as folder, Browser(folder) as browser:
-    pictures = browser.download_to(folder)
+    pictures = browser.download_to(f"{folder}/downloads")
     tab = Tab(browser, serve(), FAULTS)
     tab.run_until("08:11")
     tab.press("k")

@@ -6,7 +6,7 @@ from support.chromium import Browser, Tab, expect_within, serve
 SAVE = "[aria-label='Save picture']"
 
 with tempfile.TemporaryDirectory(ignore_cleanup_errors=True) as folder, Browser(folder) as browser:
-    pictures = browser.download_to(folder)
+    pictures = browser.download_to(f"{folder}/downloads")
     tab = Tab(browser, serve())
     tab.run_until("08:11")
     tab.press("k")

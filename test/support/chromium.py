@@ -87,11 +87,11 @@ class Browser:
             os.close(self.commands)
             os.close(self.replies)
 
-    def download_to(self, folder):
-        """Returns a function that gives the contents of each PNG that has been downloaded."""
-        self.call("Browser.setDownloadBehavior", behavior="allow", downloadPath=folder)
-        files = lambda: [file.read_bytes() for file in pathlib.Path(folder).glob("*.png")]
-        return lambda: [png for png in files() if b"IEND" in png[-8:]]
+    def download_to(self, path):
+        """Returns a function that gives the contents of each download that has finished."""
+        self.call("Browser.setDownloadBehavior", behavior="allowAndName", downloadPath=path)
+        folder = pathlib.Path(path)
+        return lambda: [file.read_bytes() for file in folder.glob("*") if not file.suffix]
 
     def call(self, method, session=None, **params):
         self.count += 1
