@@ -34,6 +34,7 @@ pub fn show_flat() {
 
 // `held` has the points of the window on which the viewer is holding showers.
 pub fn advance(seconds: F64, held: [Vec2<F64>]) {
+  claim if old @pace == :paused { @pace == :paused and identical(@world, old @world) }
   claim before World.advance(_, _) { last shows_flat returned true }
   claim before World.call_shower(_, _, _) { last shows_flat returned true }
 
@@ -65,6 +66,8 @@ fn shower_under(x: F64, y: F64) -> Shower {
 // Calls a shower onto this point of the window. Rain can't fall while time is stopped, so this
 // starts it.
 pub fn call_shower(x: F64, y: F64) {
+  claim @pace == old @pace
+  claim if @pace == :paused { identical(@world, old @world) }
   claim before World.call_shower(_, _, _) { last shows_flat returned true }
 
   if not shows_flat() { return }
@@ -76,6 +79,8 @@ pub fn call_shower(x: F64, y: F64) {
 
 // Sends a gust at this point of the window. Its reach is a shower's, and it needs no time to pass.
 pub fn send_gust(x: F64, y: F64, held: [Vec2<F64>]) {
+  claim @pace == old @pace
+  claim if @pace == :paused { World.call_shower never called }
   claim before World.send_gust(_, _, _) { last shows_flat returned true }
   claim before World.call_shower(_, _, _) { last shows_flat returned true }
 
