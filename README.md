@@ -25,14 +25,17 @@ A shower on the season's water doesn't make that spot dry any sooner. And even o
 ## Held showers
 
 - **R's shower lasts until R is released,** whatever else is pressed, and beside any pointer's shower. Releasing Command ends it too, since a Mac can hide R's release then.
-- Leaving the tab or opening the album ends every held shower.
+- **Pause holds** until you choose a pace, or call a shower with a new press of a pointer or of R. Meanwhile, holding, moving or releasing an earlier press calls no rain and doesn't start time. A shower that's still held goes on when time does, wherever it's then aimed.
+- Leaving the tab or opening the album ends every held shower. R's repeats never begin one.
+
+This must always hold: a shower held between the same moments gives the same mosaic, by the mouse or by R, however time is paused or hurried meanwhile.
 
 ## Gusts
 
 G sends a gust. The puddles under it dry at once, into tiles of the sky that they were reflecting. Those look and read like any others, and Keep keeps them.
 
 - **Where.** It blows at the ring if that's showing, or else at the mouse if that's over the picture, or else at the middle of the window. It reaches the polygons that a shower called there would fall on. Tiles, white salt and the season's water stay as they are.
-- **Rain.** It blows away the drops that showers have still to let fall on those polygons. Later rain or runoff wets them again, and so does a shower that's still being held, with a pointer or with R. A drop that's already drawn in the air has given its water, so it finishes its fall and wets nothing.
+- **Rain.** It blows away the drops that showers have still to let fall on those polygons. Later rain or runoff wets them again, and so does a shower that's still being held at the next tick, with a pointer or with R. So to catch a held shower's sky, pause, send the gust, and let go. A drop that's already drawn in the air has given its water, so it finishes its fall and wets nothing.
 - **When.** It works at any pace, even paused, and leaves the pace as it was. One press is one gust, however long the key is held. In the album, G does nothing.
 - **Its instant** is the tick that the bar reads, as a leaf's is. The water's sky also moves between ticks, so it may have been up to a twentieth of a second ahead.
 
@@ -89,7 +92,7 @@ The rules on the left are **proved**. Three gaps are common to them:
 | **Runoff neither makes nor loses water, and never runs uphill.** A polygon gains only beside a higher one that's overflowing, and none loses what its ridges hold | That neighbors touch in the picture. About one pair in forty doesn't, so runoff can cross the corner of a dry tile |
 | **Runoff does run.** If any polygon's water stands 1.2 mm above both its ridges and a neighbor, some water moves down. Otherwise none moves | That every such polygon spills, how much, into which neighbor, and that runoff is worked out at each tick |
 | **A gust turns each puddle in its reach into a tile of that very tick.** It leaves the season's water, and takes only what showers have added to that. It adds no water, takes no time, and changes no polygon beyond its reach | Where it blows, and that the tile is dated as the bar read |
-| **A gust has the reach of a shower of the same place and size,** and blows away the drops that are still to fall there. A held shower at once calls more | How far that is, that the page gives both the same size, and that later rain or runoff wets those tiles |
+| **A gust has the reach of a shower of the same place and size,** and blows away the drops that are still to fall there | How far that is, that the page gives both the same size, and that later rain, runoff or a held shower wets those tiles |
 | **The ridges move only while the whole flat is under water,** so no mosaic is broken up. The ground's heights change with them | That each year's shape is new |
 | **Until a shower is called, each tile holds a tick at which the water table fell to its floor,** at any pace and frame rate | That the same showers and gusts give the same mosaic at any pace, and that frames lose no time |
 | **No flamingo stands on dry salt,** even after a gust | That any come, land or leave |
@@ -106,7 +109,7 @@ These are **only tested** too:
 
 - **All standing water reflects one sky, and a tile keeps the very clouds or stars that it dried under.** Tests work out the sky on the CPU, and compare samples of the picture's pixels with it, to within 2 in 255 and a hundredth of a polygon: in separate pools, in showers' puddles, and in tiles of two years. They share the sky's own formulas, and leave out pixels near a ridge, a bird or a ripple, or behind a falling drop. Another compares tiles with their water in its last instant.
 - Other tests of pixels find white salt, pools in the low ground, no seam across the flood, clouds, a rainbow, sunset, stars, rain, ripples, and flamingos with their reflections. They also find that tiles' middles are exactly the same at noon and at midnight. The ridges, and the shadows of ridges and birds, belong to the present.
-- Showers that are called at the same ticks give the same mosaic at every pace, and with long, short or uneven frames. So does a shower that's held still between the same ticks, with the mouse or with R. Over random presses and releases, the page agrees with a plain model, tile for tile.
+- Showers that are called at the same ticks give the same mosaic at every pace, and with long, short or uneven frames. So does a shower that's held still between the same ticks, with the mouse or with R. Over random presses, releases, aims, gusts and pauses, the page agrees with a plain model, tile for tile.
 - Showers and gusts at the same ticks give the same mosaic at every pace too, even with a gust on a held shower. A gust's tiles are drawn with their instant's sky while time is paused, and read the same in a leaf after a reload.
 - The picture, the caption and a shower agree on which polygon a place is in, right up to its ridges. The keys date and rain on the same tiles as the mouse.
 - A held key changes the pace once, or sends one gust. A gust leaves the pace and the greeting alone. Leaving the tab lets go of any shower or drag.

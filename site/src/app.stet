@@ -25,14 +25,14 @@ const leaf_label = "A leaf of the album: the salt flat as it was kept. The arrow
 // A point of the window is turned into a place on the flat only after the window has been measured.
 // A handler can't leave that to the frames, since there are none while the GPU is away.
 claim before stage.call_shower(_, _) { stage.resize called }
-claim before stage.send_gust(_, _, _) { stage.resize called }
+claim before stage.send_gust(_, _) { stage.resize called }
 claim before stage.advance(_, _) { stage.resize called }
 claim before stage.look(_) { stage.resize called }
 
 // Only these three move the world on, rain on it or blow on it, and they claim not to while a leaf
 // is open.
 claim never uses World.advance except [stage.advance]
-claim never uses World.call_shower except [stage.advance, stage.call_shower, stage.send_gust]
+claim never uses World.call_shower except [stage.advance, stage.call_shower]
 claim never uses World.send_gust except [stage.send_gust]
 
 // A stored leaf is erased only to make room, or once the viewer has agreed to remove one.
@@ -98,7 +98,10 @@ view Page() {
       aria-label={if stage.opened is none { flat_label } else { leaf_label }}
       on.mount={@screen = element}
       on.pointerenter={hand.track_mouse(event)}
-      on.pointerdown={hand.press(event)}
+      on.pointerdown={
+        measure()
+        hand.press(event)
+      }
       on.pointermove={
         measure()
         hand.move(event)

@@ -35,7 +35,13 @@ const middle: Vec2<F64> = vec2(0.5, 0.5)
 
 // A pointer that's calling rain. It's now `at` one point of the window, and has rained as far as
 // `from`.
-data Brush { from: Vec2<F64>, at: Vec2<F64>, seconds_to_wait: F64, is_raining: Bool = false }
+data Brush {
+  from: Vec2<F64>,
+  at: Vec2<F64>,
+  seconds_to_wait: F64,
+  choices_at_press: Int,
+  is_raining: Bool = false,
+}
 
 var listener = shortcuts.Listener()
 var pointers = gestures.Pointers()
@@ -43,9 +49,6 @@ var brush: Brush? = none
 
 // The key that's holding a shower.
 var shower_key: Text? = none
-
-// R may still be down after the album has let go of its shower, and its repeats don't call another.
-var is_shower_key_stale = false
 
 // Where the mouse is, while it's over the picture, or has been dragged out of the window.
 var mouse: Vec2<F64>? = none
@@ -81,7 +84,6 @@ task let_go_on_leaving {
 // Nothing that was begun on the flat goes on in the album, or the other way round.
 pub fn start_over() {
   let_go()
-  @is_shower_key_stale = true
   @tapped = none
 }
 
@@ -98,7 +100,8 @@ pub fn press(event: PointerEvent) {
   @brush = none
   if stage.shows_flat() and @pointers.count() == 1 and event.button == 0 and not event.shift {
     at = vec2(event.x, event.y)
-    @brush = Brush { from: at, at, seconds_to_wait: if event.touch { pinch_seconds } else { 0.0 } }
+    @brush = Brush { from: at, at, seconds_to_wait: pinch_seconds, choices_at_press: stage.choices }
+    if not event.touch { rain_along_brush() }
   }
 }
 
@@ -111,7 +114,9 @@ pub fn move(event: PointerEvent) {
   @ring = none
   if not event.touch { (@hovering, @tapped) = (some(vec2(event.x, event.y)), none) }
   motion = @pointers.move(event) else return
-  if edit @brush is some(held) { held.at = vec2(event.x, event.y) } else { stage.look(motion) }
+  held = @brush else return stage.look(motion)
+  @brush = Brush { ..held, at: vec2(event.x, event.y) }
+  if held.is_raining { rain_along_brush() }
 }
 
 pub fn leave(event: PointerEvent) {
@@ -163,9 +168,12 @@ pub fn cancel(event: PointerEvent) {
   @brush = none
 }
 
-// Rains every few pixels of the way, so that a quick stroke has no gaps.
+// Rains every few pixels of the way, so that a quick stroke has no gaps. A brush that's held still
+// is left to the world's ticks, as R is.
 fn rain_along_brush() {
   held = @brush else return
+  if held.is_raining and held.at == held.from { return }
+  if not held.is_raining { stage.start_time(held.choices_at_press) }
   steps = ((held.at - held.from).length() / 15.0).ceil().to_int_clamped(1, 300)
   for step in 1..=steps {
     at = held.from.mix(held.at, F64(step) / F64(steps))
@@ -203,15 +211,15 @@ pub fn press_key(event: KeyEvent) {
   if event.alt and event.key is "[" | "]" { (plain.alt, plain.ctrl) = (false, false) }
   match @listener.press(plain, commands) {
     some(:pace(pace)) => if not event.repeat { stage.toggle(pace) }
-    some(:shower) => {
-      if event.repeat and @is_shower_key_stale { return }
-      (@shower_key, @is_shower_key_stale) = (some(which_key(event)), false)
+    some(:shower) => if not event.repeat {
+      @shower_key = which_key(event)
+      stage.start_time(stage.choices)
       at = in_window(@ring else middle)
       stage.call_shower(at.x, at.y)
     }
     some(:gust) => if not event.repeat {
       at = gust_aim()
-      stage.send_gust(at.x, at.y, held_showers())
+      stage.send_gust(at.x, at.y)
     }
     some(:keep) => if not event.repeat { stage.keep() }
     some(:open_album) => if not event.repeat { browsing.open() }

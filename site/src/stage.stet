@@ -13,6 +13,9 @@ pub var pace = Pace.natural
 pub var camera = Camera()
 pub var has_called_shower = false
 
+// How many times the viewer has chosen a pace.
+pub var choices = 0
+
 // The leaf that's shown in place of the flat, and the flat's own view, which waits meanwhile.
 pub var opened: Entry? = none
 var flat_camera = Camera()
@@ -52,6 +55,12 @@ pub fn keep() { shelf.add(@world.leaf(:keep)) }
 // Choosing the pace that's already on goes back to the natural one.
 pub fn toggle(chosen: Pace) {
   @pace = if @pace == chosen { :natural } else { chosen }
+  @choices += 1
+}
+
+// A press that calls a shower ends a pause, unless that was chosen after the press.
+pub fn start_time(choices_at_press: Int) {
+  if @pace == :paused and choices_at_press == @choices { @pace = :natural }
 }
 
 pub fn resize(width: F64, height: F64) { @camera.resize(width, height) }
@@ -63,28 +72,25 @@ fn shower_under(x: F64, y: F64) -> Shower {
   Shower { at: @camera.place_under(x, y), radius: @camera.view().size.length() * 0.036 }
 }
 
-// Calls a shower onto this point of the window. Rain can't fall while time is stopped, so this
-// starts it.
+// Calls a shower onto this point of the window. Rain can't fall while time is stopped.
 pub fn call_shower(x: F64, y: F64) {
   claim @pace == old @pace
   claim if @pace == :paused { identical(@world, old @world) }
   claim before World.call_shower(_, _, _) { last shows_flat returned true }
 
-  if not shows_flat() { return }
+  if not shows_flat() or @pace == :paused { return }
   shower = shower_under(x, y)
   @world.call_shower(shower.at, shower.radius)
   @has_called_shower = true
-  if @pace == :paused { @pace = :natural }
 }
 
 // Sends a gust at this point of the window. Its reach is a shower's, and it needs no time to pass.
-pub fn send_gust(x: F64, y: F64, held: [Vec2<F64>]) {
+pub fn send_gust(x: F64, y: F64) {
   claim @pace == old @pace
-  claim if @pace == :paused { World.call_shower never called }
+  claim World.call_shower never called
   claim before World.send_gust(_, _, _) { last shows_flat returned true }
-  claim before World.call_shower(_, _, _) { last shows_flat returned true }
 
   if not shows_flat() { return }
   reach = shower_under(x, y)
-  @world.send_gust(reach.at, reach.radius, held: held.map(at => shower_under(at.x, at.y)))
+  @world.send_gust(reach.at, reach.radius)
 }

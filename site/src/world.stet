@@ -54,9 +54,7 @@ pub fn World.call_shower(edit self, at: Vec2, radius: F32) {
   @flock.startle(at, radius, Pools(@crust, @flat))
 }
 
-// A shower that's `held` is called again at once. Otherwise its next drops would depend on whether
-// a frame or a key's repeat happened to call it before the next tick.
-pub fn World.send_gust(edit self, at: Vec2, radius: F32, held: [Shower] = []) {
+pub fn World.send_gust(edit self, at: Vec2, radius: F32) {
   claim @flat.now == old @flat.now and identical(@crust, old @crust)
   claim every id, pan in old @flat.pans {
     if reaches(at, radius, @crust.sites, id) {
@@ -66,25 +64,24 @@ pub fn World.send_gust(edit self, at: Vec2, radius: F32, held: [Shower] = []) {
     }
   }
 
-  // Drops are still to fall only beyond its reach, or from the shower that's held.
+  // Drops are still to fall only beyond its reach.
   claim every id in 0..polygon_count {
     @weather.has_shower_on(id)
-      == ((old @weather.has_shower_on(id) and not reaches(at, radius, @crust.sites, id))
-        or held.any(shower => reaches(shower.at, shower.radius, @crust.sites, id)))
+      == (old @weather.has_shower_on(id) and not reaches(at, radius, @crust.sites, id))
   }
 
   // It adds no water, spoils no tile, and strands no bird.
   claim every id, pan in old @flat.pans { @flat.pans[id].surface <= pan.surface }
   claim every id, pan in old @flat.pans { keeps_its_moment(pan, @flat.pans[id], @flat.now) }
   claim if old @strands_no_bird() { @strands_no_bird() }
-  claim if old @is_untouched() and held.is_empty() { @is_untouched() }
+  claim if old @is_untouched() { @is_untouched() }
 
   @weather.send_gust(edit @flat, at, radius, @crust.sites)
-  for shower in held { @call_shower(shower.at, shower.radius) }
 }
 
 // The water moves in whole ticks. The birds move at every frame, but by no more than a tick at
-// once. A shower that's `held` is called again after every tick, however many a frame has.
+// once. A shower that's `held` is called on both sides of every tick, however many a frame has, and
+// at no other time. So it goes on after a gust or a new aim, but only once time does.
 pub fn World.advance(edit self, seconds: F64, held: [Shower] = []) {
   claim @flat.now >= old @flat.now
   claim keeps_its_tiles(old self, self)
@@ -105,12 +102,17 @@ pub fn World.advance(edit self, seconds: F64, held: [Shower] = []) {
     @spare += part
     if @spare >= 1.0 {
       @spare -= 1.0
+      @call_showers(held)
       @tick()
-      for shower in held { @call_shower(shower.at, shower.radius) }
+      @call_showers(held)
     }
 
     @flock.step(Pools(@crust, @flat), F32(part / F64(ticks_per_second)))
   }
+}
+
+fn World.call_showers(edit self, showers: [Shower]) {
+  for shower in showers { @call_shower(shower.at, shower.radius) }
 }
 
 // A polygon that's dry, and didn't dry in between, is just as it was, and so are all of the ridges.
