@@ -81,18 +81,22 @@ test "a leaf that the browser won't store lasts for the visit, and leaves can st
   expect visit.titles() == ["Year 1 · 08:36"]
 }
 
-test "a leaf that was refused is stored if it's kept again once there's room" {
+const already = "Already in the album."
+const for_now = "Kept for this visit only."
+
+test "a leaf that was refused is stored if it's kept again once there's room, and Keep says which" {
   set_time_limit(3m)
-  visit = Visit()
-  for is_full in [true, true, false] {
+  var visit = Visit()
+  visit.wait_until(13, draws: false)
+  visit.tab.press("p")
+  for (is_full, words) in [(true, for_now), (true, for_now), (false, already), (true, already)] {
     visit.tab.set_storage_full(is_full)
     visit.tab.press("k")
+    expect visit.messages().first() == words
   }
 
-  already = "Already in the album."
-  expect visit.messages() == [already, already, "Kept for this visit only."]
   visit.tab.reload()
-  expect visit.titles() == ["Year 1 · 08:03"]
+  expect visit.titles() == ["Year 1 · 08:36"]
 }
 
 test "a year's leaf that's been kept by hand stays so after a reload, if Keep says that it's in" {
@@ -100,17 +104,19 @@ test "a year's leaf that's been kept by hand stays so after a reload, if Keep sa
   var visit = Visit()
   tab = visit.tab
   visit.wait_until(601, draws: false)
+  tab.press("p")
   tab.set_storage_full(true)
-  tab.press("k")
-  expect visit.messages() == ["Kept for this visit only."]
+  for _ in 0..3 { tab.press("k") }
+  expect visit.messages() == [for_now, for_now, for_now]
   tab.set_storage_full(false)
   tab.press("k")
-  expect visit.messages().first() == "Already in the album."
+  expect visit.messages().first() == already
 
   tab.reload()
   store_leaves(tab, List.filled(23, Occasion.keep))
   tab.press("k")
   expect visit.messages() == ["The album is full."]
+  expect visit.titles().last() == "Year 1"
 }
 
 test "a damaged leaf is left out, however it's damaged, and the rest still open" {
