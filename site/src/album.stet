@@ -35,8 +35,9 @@ pub fn Album.offer(edit self, leaf: Leaf, id: Str, now: Moment) -> Outcome {
       and entry.leaf.looks_like(leaf)
       and @entries.has(entry)
       and @entries.size == before.size
-    :already(entry) =>
-      identical(@entries, before) and (entry.is_kept_by_hand or leaf.occasion != :keep)
+    :already(entry) => identical(@entries, before)
+      and entry.leaf.looks_like(leaf)
+      and (entry.is_kept_by_hand or leaf.occasion != :keep)
     :full => identical(@entries, before)
   }
 

@@ -46,8 +46,8 @@ pub action add(leaf: Leaf) {
   queue if running
 
   await vault.alone(() => {
-    words = await offer(leaf)
-    if leaf.occasion == :keep { say(words) }
+    answer = await offer(leaf)
+    if leaf.occasion == :keep { say(answer.words) }
   })
 }
 
@@ -59,29 +59,45 @@ pub action remove(id: Text) {
 
 pub fn say(words: Str) { toasts.show(words, duration: 3s) }
 
-// Every change begins with this, since another tab's news may still be on its way. It returns false
-// if the browser refuses to be read.
-fn catch_up() -> Bool {
-  found = await vault.read_all() else return false
+// Every change begins with this, since another tab's news may still be on its way. It returns the
+// stored leaves, or none if the browser refuses to be read.
+fn catch_up() -> List<Entry>? {
+  found = try await vault.read_all()
   @album.take_in(@stored, found)
   @stored = found
-  true
+  found
 }
 
-// Returns what Keep would say.
-fn offer(leaf: Leaf) -> Str {
-  has_read = await catch_up()
-  (already, for_now) = ("Already in the album.", "Kept for this visit only.")
+// What Keep says.
+table Answer | words: Str {
+  kept       | "Kept."
+  already    | "Already in the album."
+  for_now    | "Kept for this visit only."
+  full       | "The album is full."
+}
+
+fn offer(leaf: Leaf) -> Answer {
+  // Keep calls a leaf safe only if it has just stored it as kept by hand, or found it so.
+  claim if leaf.occasion == :keep and result is :kept | :already {
+    any vault.store(entry) returned true { is_hand_copy(entry, leaf) }
+      or any vault.read_all() returned some(found) { found.any(entry => is_hand_copy(entry, leaf)) }
+  }
+
+  has_read = await catch_up() is not none
   match @album.offer(leaf, page.uuid(), Clock.now()) {
-    :added(entry) => if has_read and await store(entry) { "Kept." } else { for_now }
-    :marked(entry) => if has_read and await store(entry) { already } else { for_now }
+    :added(entry) => if has_read and await store(entry) { :kept } else { :for_now }
+    :marked(entry) => if has_read and await store(entry) { :already } else { :for_now }
     :already(entry) => {
       // The browser may have room now for a leaf that it refused before.
       if has_read and leaf.occasion == :keep and not @stored.has(entry) { _ = await store(entry) }
-      already
+      :already
     }
-    :full => "The album is full."
+    :full => :full
   }
+}
+
+spec fn is_hand_copy(entry: Entry, leaf: Leaf) -> Bool {
+  entry.is_kept_by_hand and entry.leaf.looks_like(leaf)
 }
 
 // A leaf that has made room is erased only once the new one is safe.
