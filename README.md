@@ -59,8 +59,8 @@ A leaf is the whole flat at one instant, with that instant's ridges. Tiles keep 
 
 Where the browser refuses to store something:
 
-- A leaf that's in the album for this visit costs no stored leaf. The one that made room for it is back after a reload, unless another leaf has been stored since. Keep tries to store it again if the flat still looks the same.
-- If it can't be stored that a year's leaf is now kept by hand, Keep says "Kept for this visit only." in place of "Already in the album.", since a later visit or another tab may still let that leaf go.
+- A leaf that's in the album for this visit costs no stored leaf. The one that made room for it is back after a reload, unless another leaf has been stored since.
+- Each repeated Keep tries to store the leaf again. It says "Already in the album." only if the leaf is then stored as kept by hand, and otherwise "Kept for this visit only." That goes for a year's leaf too, which a later visit or another tab may let go until then. If the browser won't let the store be read, Keep can't tell, so it stores nothing and says the latter.
 - Other tabs can't see an unstored leaf. If they store its twin, or fill the store by hand, this tab shows the twin or a 25th leaf rather than lose one.
 - If a leaf can't be erased, it stays, and the page says "The browser wouldn't remove it."
 
@@ -68,7 +68,7 @@ These must always hold:
 
 - A leaf holds exactly the ridges and moments that the flat had when it was kept, whatever follows.
 - Using the album never changes the flat.
-- A stored leaf that was kept by hand goes only when the viewer removes it.
+- A stored leaf that was kept by hand goes only when the viewer removes it. When Keep says "Kept." or "Already in the album.", that leaf is such a one.
 - A leaf that can't be read, or a save that fails, never stops the rest of the album.
 
 ## Its rules

@@ -83,17 +83,22 @@ fn offer(leaf: Leaf) -> Answer {
       or any vault.read_all() returned some(found) { found.any(entry => is_hand_copy(entry, leaf)) }
   }
 
-  has_read = await catch_up() is not none
+  found = await catch_up()
   match @album.offer(leaf, page.uuid(), Clock.now()) {
-    :added(entry) => if has_read and await store(entry) { :kept } else { :for_now }
-    :marked(entry) => if has_read and await store(entry) { :already } else { :for_now }
-    :already(entry) => {
-      // The browser may have room now for a leaf that it refused before.
-      if has_read and leaf.occasion == :keep and not @stored.has(entry) { _ = await store(entry) }
+    :added(entry) => if await make_safe(entry, found) { :kept } else { :for_now }
+    :already(_) if leaf.occasion != :keep => :already
+    :marked(entry) | :already(entry) => if await make_safe(entry, found) {
       :already
+    } else {
+      :for_now
     }
     :full => :full
   }
+}
+
+// Stores it unless it was just `found` there. Nothing is written to a store that couldn't be read.
+fn make_safe(entry: Entry, found: List<Entry>?) -> Bool {
+  found is some(entries) and (entries.has(entry) or await store(entry))
 }
 
 spec fn is_hand_copy(entry: Entry, leaf: Leaf) -> Bool {
