@@ -78,7 +78,7 @@ Time moves in ticks, twenty to a second. The *water table* is the level of the s
 The rules on the left are **proved**. Three gaps are common to them:
 
 - Most are about the world and the album, and not about the page. That the page moves the world on at each frame, passes it each key and press, finds the right polygon, and draws and words what it holds, is only tested.
-- The three that begin "The page" trust Stet's runtime for pages.
+- Those about Pause and about what Keep says, and the three that begin "The page", trust Stet's runtime for pages.
 - It isn't proved that nothing panics or hangs.
 
 | Proved | Not proved |
@@ -93,6 +93,7 @@ The rules on the left are **proved**. Three gaps are common to them:
 | **Runoff does run.** If any polygon's water stands 1.2 mm above both its ridges and a neighbor, some water moves down. Otherwise none moves | That every such polygon spills, how much, into which neighbor, and that runoff is worked out at each tick |
 | **A gust turns each puddle in its reach into a tile of that very tick.** It leaves the season's water, and takes only what showers have added to that. It adds no water, takes no time, and changes no polygon beyond its reach | Where it blows, and that the tile is dated as the bar read |
 | **A gust has the reach of a shower of the same place and size,** and blows away the drops that are still to fall there | How far that is, that the page gives both the same size, and that later rain, runoff or a held shower wets those tiles |
+| **While Pause is on, no frame or shower changes the world or the pace, and a gust calls no rain.** Whenever time has moved on, each shower that the page is holding has drops to fall wherever it reaches | Which presses end a pause, and which showers the page is holding, and where |
 | **The ridges move only while the whole flat is under water,** so no mosaic is broken up. The ground's heights change with them | That each year's shape is new |
 | **Until a shower is called, each tile holds a tick at which the water table fell to its floor,** at any pace and frame rate | That the same showers and gusts give the same mosaic at any pace, and that frames lose no time |
 | **No flamingo stands on dry salt,** even after a gust | That any come, land or leave |
@@ -100,7 +101,8 @@ The rules on the left are **proved**. Three gaps are common to them:
 | **The page measures the window before it calls a shower, sends a gust or moves the view,** even before the first frame | That the measure is right, and that the shower lands under the pointer |
 | **A leaf is taken with exactly the flat's ridges and moments,** and knows which polygons were under water. Each of its tiles is given its own moment's sky to show | Storing it and reading it back, and its title and captions |
 | **A year's leaf is taken on the very tick that the year turns,** at any pace and frame rate | That it's then put in the album |
-| **A leaf is added exactly when the album has none like it, and has room or can make it.** Adding it drops only the oldest that wasn't kept by hand, and only from a full album. There are never more than 24, unless all were kept by hand | Telling whether two leaves are alike, which is the oldest, that Keep makes a twin count as kept by hand, and what Keep says |
+| **A leaf is added exactly when the album has none like it, and has room or can make it.** Adding it drops only the oldest that wasn't kept by hand, and only from a full album. There are never more than 24, unless all were kept by hand | Telling whether two leaves are alike, which is the oldest, and that Keep makes a twin count as kept by hand |
+| **Keep says "Kept." or "Already in the album." only if it has just stored a leaf like this one as kept by hand, or has just read such a one from the store** | That the browser stores what it says it has, telling whether two leaves are alike, and when Keep does say so |
 | **Adding a leaf, or catching up with another tab, alters no leaf, and drops none that was kept by hand,** unless its stored copy has been erased or replaced | Telling whether that has happened, that tabs take turns, and that catching up keeps the leaves that weren't kept by hand |
 | **The page erases a stored leaf only if it read that leaf as not kept by hand, or once the viewer has agreed to a Remove** | That it erases the right leaf and no others, and that no leaf is written over another |
 | **The page checks that no leaf is open before it moves time on, calls a shower or sends a gust** | That Back restores the pace and the view, and that opening the album lets go of a shower |

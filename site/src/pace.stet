@@ -14,6 +14,8 @@ pub const dusk_hour = 17.0
 
 // Moves the world on by this many of the viewer's seconds. A run to dusk ends when it gets there.
 pub fn Pace.run(edit self, edit world: World, seconds: F64, held: [Shower] = []) {
+  claim if old self == :paused { self == :paused and identical(world, old world) }
+
   var span = seconds * @speed
   if self == :to_dusk {
     left = F64(next_dusk(world.flat.now) - world.flat.now) / F64(calendar.ticks_per_second)

@@ -34,6 +34,9 @@ pub fn World.new() -> World {
   World { crust, flat: Flat.new(crust.floors), weather: Weather(), flock: Flock() }
 }
 
+// This shows the prover that a page's var can hold a World.
+pub spec fn some_world() -> World { World() }
+
 // The time in ticks, with its fraction.
 pub fn World.time(self) -> F64 { F64(@flat.now) + @spare }
 
@@ -84,6 +87,7 @@ pub fn World.send_gust(edit self, at: Vec2, radius: F32) {
 // at no other time. So it goes on after a gust or a new aim, but only once time does.
 pub fn World.advance(edit self, seconds: F64, held: [Shower] = []) {
   claim @flat.now >= old @flat.now
+  claim if not seconds > 0.0 { identical(self, old self) }
   claim keeps_its_tiles(old self, self)
   claim if old @strands_no_bird() { @strands_no_bird() }
 
@@ -92,11 +96,18 @@ pub fn World.advance(edit self, seconds: F64, held: [Shower] = []) {
     @last_year is some(leaf) and leaf.instant == @flat.now - @flat.now % ticks_per_year
   }
 
+  // Once a tick has passed, every held shower has drops still to fall wherever it reaches.
+  claim if @flat.now > old @flat.now {
+    every shower in held { @is_raining(shower) }
+  }
+
   // Until a shower is called, no pace and no length of frame can change what a tile holds.
   claim if old @is_untouched() and held.is_empty() { @is_untouched() }
 
   var ticks_left = seconds * F64(ticks_per_second)
   while ticks_left > 0.0 {
+    invariant seconds > 0.0 or (not ticks_left > 0.0 and identical(self, old self))
+
     part = min(ticks_left, 1.0)
     ticks_left -= part
     @spare += part
@@ -112,7 +123,18 @@ pub fn World.advance(edit self, seconds: F64, held: [Shower] = []) {
 }
 
 fn World.call_showers(edit self, showers: [Shower]) {
+  claim identical(self, World { ..old self, weather: @weather, flock: @flock })
+  claim every shower in showers { @is_raining(shower) }
+  claim if showers.is_empty() { identical(self, old self) }
+  claim if old @strands_no_bird() { @strands_no_bird() }
+
   for shower in showers { @call_shower(shower.at, shower.radius) }
+}
+
+spec fn World.is_raining(self, shower: Shower) -> Bool {
+  every id in 0..polygon_count {
+    not reaches(shower.at, shower.radius, @crust.sites, id) or @weather.has_shower_on(id)
+  }
 }
 
 // A polygon that's dry, and didn't dry in between, is just as it was, and so are all of the ridges.
