@@ -2,8 +2,6 @@
 
 The Uyuni salt flat from above, drawn in the browser by WebGPU. Rain fills the lowest of its five thousand polygons, and each becomes a pane of sky. The panes join, and flamingos wade through clouds, sunset and stars. Then the water falls, and each polygon crystallises with the last sky that it reflected, which leaves a mosaic ringed around the old pools. A year takes ten minutes, and each has new ridges and hollows.
 
-**A question for the owner: should a gust dry the season's water too?** It doesn't now. Water always settles in the low ground, so a polygon below the water table is never dry, and that rule outranks the gust. There a gust takes only what showers have added, and leaves no tile. Under the flood, it dries nothing.
-
     stet run    # serves it at http://127.0.0.1:8080
 
 | To | Do this |
@@ -34,7 +32,7 @@ This must always hold: a shower held between the same moments gives the same mos
 
 G sends a gust. The puddles under it dry at once, into tiles of the sky that they were reflecting. Those look and read like any others, and Keep keeps them.
 
-- **Where.** It blows at the ring if that's showing, or else at the mouse if that's over the picture, or else at the middle of the window. It reaches the polygons that a shower called there would fall on. Tiles, white salt and the season's water stay as they are.
+- **Where.** It blows at the ring if that's showing, or else at the mouse if that's over the picture, or else at the middle of the window. It reaches the polygons that a shower called there would fall on. Tiles and white salt stay as they are. So does the season's water, which always settles in the low ground: there a gust takes only what showers have added, and leaves no tile.
 - **Rain.** It blows away the drops that showers have still to let fall on those polygons. Later rain or runoff wets them again, and so does a shower that's still being held at the next tick, with a pointer or with R. So to catch a held shower's sky, pause, send the gust, and let go. A drop that's already drawn in the air has given its water, so it finishes its fall and wets nothing.
 - **When.** It works at any pace, even paused, and leaves the pace as it was. One press is one gust, however long the key is held. In the album, G does nothing.
 - **Its instant** is the tick that the bar reads, as a leaf's is. The water's sky also moves between ticks, so it may have been up to a twentieth of a second ahead.
@@ -138,7 +136,7 @@ The crystals' shapes, the meteors, the Milky Way and the birds' poses have only 
 
 ## The code
 
-It's all in site/src. Start with world.stet, which moves everything, and picture.stet, which draws it. The water is kept in whole numbers, in flat.stet, and no other module can change it. Only vault.stet touches the browser's storage.
+It's all in site/src, apart from the scripts in test/, which need Python and Chromium. Start with world.stet, which moves everything, and picture.stet, which draws it. The water is kept in whole numbers, in flat.stet, and no other module can change it. Only vault.stet touches the browser's storage.
 
 | Part | Files |
 |-|-|
