@@ -53,7 +53,7 @@ A leaf is the whole flat at one instant, with that instant's ridges. Tiles keep 
 - **Save picture** downloads the whole leaf as a PNG of 1920 by 1152. If a save is cut short, as when the GPU is lost, the page says "The picture couldn't be saved."
 - **Remove** asks first, and then shows the next leaf, else the previous one, else the flat.
 - **Lasting.** The album outlasts a reload, and the browser's tabs share it. A leaf that the browser won't store is in the album for this visit only. Tabs take turns, so one that's frozen in the middle of a Keep holds up the album in the others until it wakes.
-- **A stored leaf that can't be read is left out,** and so is one whose file takes more than **two seconds** to read. A visit waits for such a file once, and then tries it in the background, so Keep and Album answer within five seconds. Leaving a leaf out never erases it. It's tried again at each Keep, Album and return to the tab, and is back once it can be read. If it was kept by hand, it's back even as a 25th leaf.
+- **A stored leaf that can't be read is left out,** and so is one whose file takes more than **two seconds** to read. A visit waits for such a file once, and then tries it in the background, so Keep and Album answer within five seconds, unless the browser freezes the whole page for longer, as a software GPU can at the first frame. Leaving a leaf out never erases it. It's tried again at each Keep, Album and return to the tab, and is back once it can be read. If it was kept by hand, it's back even as a 25th leaf.
 
 Where the browser refuses to store something:
 

@@ -25,6 +25,12 @@ with tempfile.TemporaryDirectory(ignore_cleanup_errors=True) as profile:
         tab.press("a")
         expect_within(5, tab.place, "3 of 3")
 
+        # The five seconds hold even if the page is frozen for most of them.
+        tab.load()
+        tab.press("a")
+        tab.run("for (const end = Date.now() + 3500; Date.now() < end; );")
+        expect_within(1.5, tab.place, "3 of 3")
+
     file.write_bytes(whole)
     with Browser(profile) as browser:
         tab = Tab(browser, address)

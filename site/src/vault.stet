@@ -7,6 +7,7 @@ import ./album { Entry }
 pub const prefix = "album/"
 
 const read_limit = 2s
+const last_chance = 200ms
 
 // The keys of the files that weren't read in time. Nothing waits for one again until it has been.
 var stuck = Set<Text>()
@@ -64,8 +65,10 @@ fn read_in_time(key: Str, file: File) -> Text? {
   await race(
     () => await Files.read_text(file),
     () => {
-      // It waits in parts, so that one long freeze of the page can't use up the limit.
-      for _ in 0..4 { await sleep(read_limit / 4) }
+      // The page may be frozen for the whole wait, as while its shaders are compiled. So the last
+      // part is timed afresh, and a sound file has a chance.
+      await sleep(read_limit - last_chance)
+      await sleep(last_chance)
       _ = @stuck.add(key)
       none
     },
