@@ -53,7 +53,7 @@ A leaf is the whole flat at one instant, with that instant's ridges. Tiles keep 
 - **Save picture** downloads the whole leaf as a PNG of 1920 by 1152. If a save is cut short, as when the GPU is lost, the page says "The picture couldn't be saved."
 - **Remove** asks first, and then shows the next leaf, else the previous one, else the flat.
 - **Lasting.** The album outlasts a reload, and the browser's tabs share it. A leaf that the browser won't store is in the album for this visit only. Tabs take turns, so one that's frozen in the middle of a Keep holds up the album in the others until it wakes.
-- **A stored leaf that can't be read is left out,** and so is one whose file takes more than **two seconds** to read. A visit waits for such a file once, and then tries it in the background, so Keep and Album answer within five seconds, unless the browser freezes the whole page for longer, as a software GPU can at the first frame. Leaving a leaf out never erases it. It's tried again at each Keep, Album and return to the tab, and is back once it can be read. If it was kept by hand, it's back even as a 25th leaf.
+- **A stored leaf that can't be read is left out,** and so is one whose file takes more than **two seconds** to read. A visit waits for such a file once, and then tries it in the background, so Keep and Album answer within five seconds. That doesn't count a freeze of the whole page, such as a software GPU's at the first frame. Leaving a leaf out never erases it. It's tried again at each Keep, Album and return to the tab, and is back once it can be read. If the album has filled meanwhile, the oldest year's leaf makes room as usual, and if there's none, it's back as a 25th.
 
 Where the browser refuses to store something:
 
@@ -91,7 +91,7 @@ The rules on the left are **proved**. Three gaps are common to them:
 | **Runoff does run.** If any polygon's water stands 1.2 mm above both its ridges and a neighbor, some water moves down. Otherwise none moves | That every such polygon spills, how much, into which neighbor, and that runoff is worked out at each tick |
 | **A gust turns each puddle in its reach into a tile of that very tick.** It leaves the season's water, and takes only what showers have added to that. It adds no water, takes no time, and changes no polygon beyond its reach | Where it blows, and that the tile is dated as the bar read |
 | **A gust has the reach of a shower of the same place and size,** and blows away the drops that are still to fall there | How far that is, that the page gives both the same size, and that later rain, runoff or a held shower wets those tiles |
-| **While Pause is on, no frame or shower changes the world or the pace, and a gust calls no rain.** Whenever time has moved on, each shower that the page is holding has drops to fall wherever it reaches | Which presses end a pause, and which showers the page is holding, and where |
+| **While Pause is on, no frame or shower changes the world or the pace, and a gust calls no rain.** When the world moves on by a tick or more, each held shower that it's given has drops to fall wherever it reaches | Which presses end a pause, and that the page gives it the right showers |
 | **The ridges move only while the whole flat is under water,** so no mosaic is broken up. The ground's heights change with them | That each year's shape is new |
 | **Until a shower is called, each tile holds a tick at which the water table fell to its floor,** at any pace and frame rate | That the same showers and gusts give the same mosaic at any pace, and that frames lose no time |
 | **No flamingo stands on dry salt,** even after a gust | That any come, land or leave |

@@ -3,6 +3,19 @@
 import tempfile
 from support.chromium import Browser, Tab, expect_within, serve, stored_files
 
+# A freeze in the middle of the wait for the file counts toward its limit.
+FREEZE_DURING_READS = """{
+  const read = Blob.prototype.arrayBuffer
+  Blob.prototype.arrayBuffer = function () {
+    Blob.prototype.arrayBuffer = read
+    setTimeout(() => {
+      for (const end = Date.now() + 3500; Date.now() < end; );
+      window.hasThawed = true
+    })
+    return read.call(this)
+  }
+}"""
+
 address = serve()
 with tempfile.TemporaryDirectory(ignore_cleanup_errors=True) as profile:
     with Browser(profile) as browser:
@@ -25,10 +38,9 @@ with tempfile.TemporaryDirectory(ignore_cleanup_errors=True) as profile:
         tab.press("a")
         expect_within(5, tab.place, "3 of 3")
 
-        # The five seconds hold even if the page is frozen for most of them.
-        tab.load()
+        tab = Tab(browser, address, FREEZE_DURING_READS)
         tab.press("a")
-        tab.run("for (const end = Date.now() + 3500; Date.now() < end; );")
+        expect_within(30, lambda: tab.run("window.hasThawed"), True)
         expect_within(1.5, tab.place, "3 of 3")
 
     file.write_bytes(whole)

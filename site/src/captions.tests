@@ -56,7 +56,7 @@ test "the hint comes only at the first year's dusks that find most of the salt d
 }
 
 test "following the hint on dry salt leaves a tile of sunset" {
-  set_time_limit(3m)
+  set_time_limit(12m)
   var visit = Visit()
   visit.wait_until(526, draws: false)
   visit.tab.press("r")

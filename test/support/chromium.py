@@ -1,5 +1,5 @@
 """Drives the built page in a real Chromium, whose profile is a folder on disk."""
-import functools, http.server, json, os, pathlib, select, shutil, subprocess, threading, time
+import fcntl, functools, http.server, json, os, pathlib, select, shutil, subprocess, threading, time
 
 PROGRAM = os.environ.get("CHROME_PATH") or os.environ.get("CHROME") or shutil.which("chromium")
 
@@ -33,6 +33,8 @@ HOOKS = """{
 
 def serve():
     """Serves the site until the script ends, and returns its address."""
+    # The scripts count real seconds, and a software GPU takes every core, so they take turns.
+    fcntl.flock(os.open(__file__, os.O_RDONLY), fcntl.LOCK_EX)
 
     class Quiet(http.server.SimpleHTTPRequestHandler):
         def log_message(self, *_):
