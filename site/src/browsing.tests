@@ -171,38 +171,6 @@ test "in a leaf, a drag moves the view, which turning keeps, and a tap or the ri
   expect visit.caption_at(the_top) == "Dried at 13:35, year 1"
 }
 
-type Grip = mouse | finger | key
-
-test "opening the album lets go of a held shower" {
-  set_time_limit(6m)
-  var visit = Visit()
-  tab = visit.tab
-  visit.wait_until(495, draws: false)
-  tab.press("k")
-  for grip in Grip.all {
-    visit.point_at(the_middle)
-    match grip {
-      :mouse => tab.pointer_down()
-      :finger => tab.finger_down(css("canvas"), 320.0, 192.0)
-      :key => tab.key_down("r")
-    }
-
-    visit.wait_until(visit.twin.flat.now / 20 + 1, draws: false)
-    expect visit.caption_at(the_middle) is none
-    if grip == :key { tab.click("Album") } else { tab.press("a") }
-    if grip == :key { tab.click("Back") } else { tab.press("a") }
-    visit.wait_until(visit.twin.flat.now / 20 + 20, draws: false)
-    if grip == :key { tab.key_repeat("r") }
-    visit.wait_until(visit.twin.flat.now / 20 + 11, draws: false)
-    expect visit.caption_at(the_middle) is not none
-    match grip {
-      :mouse => tab.pointer_up()
-      :finger => tab.finger_up()
-      :key => tab.key_up("r")
-    }
-  }
-}
-
 test "Remove asks first, and then shows the next leaf, else the previous one, else the flat" {
   set_time_limit(3m)
   var visit = Visit()

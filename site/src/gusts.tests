@@ -189,24 +189,6 @@ test "one press of G is one gust, however long it's held" {
   expect visit.caption_at(the_middle) == dried_at("17:50")
 }
 
-test "a gust doesn't start time for a shower that's held, which then wets its tile again" {
-  set_time_limit(12m)
-  visit = visit_at_dusk()
-  tab = visit.tab
-  tab.key_down("r")
-  wait(1s)
-  tab.click("Pause")
-  tab.press("g")
-  wait(1s)
-  expect tab.attribute("Pause", "aria-pressed") == "true"
-  expect visit.caption_at(the_middle) == dried_at("17:10")
-
-  // One call's puddle lasts 13 seconds at the most.
-  tab.click("Pause")
-  wait(20s)
-  expect visit.caption_at(the_middle) is none
-}
-
 test "G leaves the greeting and the pace as they were, and the picture's description tells of it" {
   set_time_limit(3m)
   tab = Visit().tab

@@ -10,11 +10,11 @@ import ./visit { Visit, is_blue, spread_over }
 
 with test_tabs
 
-type Move = pinch | two_fingers | shift_drag | arrows | narrow_window
+pub type Move = pinch | two_fingers | shift_drag | arrows | narrow_window
 
 // Each move begins with a pinch that doubles the scale about (20, 12), since the whole flat has
 // nowhere to pan to. The corners are worked out by hand, at 16 pixels to a step.
-fn move_view(edit visit: Visit, move: Move) {
+pub fn move_view(edit visit: Visit, move: Move) {
   (tab, canvas) = (visit.tab, css("canvas"))
   tab.finger_down(canvas, 120.0, 96.0)
   tab.finger_down(canvas, 200.0, 96.0, finger: 2)
@@ -52,14 +52,6 @@ fn move_view(edit visit: Visit, move: Move) {
   }
 }
 
-// Rests the mouse on a tile, and expects to be told when the twin's dried.
-fn expect_caption(visit: Visit, id: PolygonId) {
-  tick = visit.twin.flat.pans[id].dried_at else panic("the mosaic isn't finished")
-  visit.point_at(visit.twin.crust.sites[id])
-  expect visit.tab.texts(css(".kept"))
-    == ["Dried at {calendar.clock(tick)}, year {calendar.year(tick)}"]
-}
-
 test "once the view has moved, the picture and the caption show the tiles that are there" {
   set_time_limit(12m)
   var visit = Visit()
@@ -74,7 +66,7 @@ test "once the view has moved, the picture and the caption show the tiles that a
   tiles =
     visit.polygons(_ => true).filter(id => (sites[id] - visit.corner).max_abs_component() < 17)
   expect_reflections(visit, tiles)
-  for id in spread_over(tiles, 12) { expect_caption(visit, id) }
+  for id in spread_over(tiles, 12) { visit.expect_caption(id) }
 }
 
 test "once the view has moved, a finer shower lands under the pointer, or for R in the middle" {
@@ -99,7 +91,7 @@ test "once the view has moved, a finer shower lands under the pointer, or for R 
       may_get_runoff = lattice.neighbors(id)
         .any(from => (sites[from] - center).length() < 1.68 and pans[from].floor > pans[id].floor)
       if distance < 1.68 { expect is_new } else { expect may_get_runoff or not is_new }
-      expect_caption(visit, id)
+      visit.expect_caption(id)
     }
   }
 }
@@ -114,7 +106,7 @@ test "last year's tiles keep their sky and their date, and the next mosaic has t
     tiles = visit.polygons(pan => pan.moment_kept() is some(tick) and calendar.year(tick) == year)
     expect_reflections(visit, tiles)
     above_bar = tiles.filter(id => visit.twin.crust.sites[id].y < 37)
-    for id in spread_over(above_bar, 12) { expect_caption(visit, id) }
+    for id in spread_over(above_bar, 12) { visit.expect_caption(id) }
   }
 }
 
@@ -130,42 +122,6 @@ test "a tap that comes before the GPU has started rains where it landed" {
   visit.tab.set_gpu_drawing(true)
   wait(500ms)
   expect is_blue(visit.color_of_polygon(vec2(20, 12)))
-}
-
-type Grip = mouse | finger | key | shift_drag
-
-test "whatever was held as the tab was left, the page comes back with nothing held" {
-  set_time_limit(12m)
-  var visit = Visit()
-  move_view(edit visit, :pinch)
-  visit.wait_until(495, draws: false)
-  (tab, canvas) = (visit.tab, css("canvas"))
-  tab.point_at(canvas, 320.0, 192.0)
-  match each(Grip.all) {
-    :mouse => tab.pointer_down()
-    :finger => tab.finger_down(canvas, 320.0, 192.0)
-    :key => tab.key_down("r")
-    :shift_drag => {
-      tab.key_down("shift")
-      tab.pointer_down()
-      tab.key_up("shift")
-    }
-  }
-
-  tab.hide()
-  tab.show()
-  visit.wait_until(530, draws: false)
-  expect tab.count(css(".kept")) == 1
-
-  // The mouse no longer drags the view, and a new finger isn't taken for the second of a pinch.
-  far_off = visit.polygons(_ => true).filter(id => visit.twin.crust.sites[id].y < 10)
-  for id in spread_over(far_off, 5) { expect_caption(visit, id) }
-  tab.point_at(canvas, 320.0, 192.0)
-  tab.finger_down(canvas, 320.0, 192.0, finger: 2)
-  tab.finger_up(finger: 2)
-  visit.wait_until(532, draws: false)
-  tab.point_at(canvas, 321.0, 192.0)
-  expect tab.count(css(".kept")) == 0
 }
 
 test "right beside a ridge, the caption names the tile that's drawn under the mouse" {
@@ -186,7 +142,7 @@ test "right beside a ridge, the caption names the tile that's drawn under the mo
   for spot in spread_over(spots.filter(spot => 0.005 < spot.ridge.distance < 0.05), 30) {
     visit.point_at(spot.at)
     caption = visit.tab.texts(css(".kept"))
-    expect_caption(visit, spot.id)
+    visit.expect_caption(spot.id)
     expect visit.tab.texts(css(".kept")) == caption
   }
 }
@@ -234,7 +190,7 @@ test "in every corner, the keys date the same tiles and call the same showers as
       visit.twin.call_shower(site, visit.shower_radius())
       visit.wait_until(visit.twin.flat.now / 20 + 14, draws: false)
       caption = visit.tab.texts(css(".kept"))
-      expect_caption(visit, id)
+      visit.expect_caption(id)
       expect visit.tab.texts(css(".kept")) == caption
     }
   }

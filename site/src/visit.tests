@@ -1,8 +1,10 @@
 // Helpers for the tests that open the page and look at its picture.
 import shading { Vec2, vec2 }
 import test_tabs { BrowserTab, TestColor, css, open_blank_tab, wait }
+import ./calendar
 import ./crust
 import ./lattice { PolygonId }
+import ./pace { Pace }
 import ./pan { Pan }
 import ./world { World }
 
@@ -41,6 +43,13 @@ pub fn Visit.wait_until(edit self, second: Int, draws: Bool = true) {
   wait(1s * (seconds - hurried * 10) - 500ms)
   @tab.set_gpu_drawing(draws)
   wait(500ms)
+  @twin.advance(F64(seconds))
+}
+
+// Lets this many of the world's seconds pass, at the pace that's on, and presses nothing. A plain
+// `wait` would leave the twin behind, and `wait_until` goes by the twin's clock.
+pub fn Visit.run_for(edit self, seconds: Int, pace: Pace = :natural) {
+  wait(1s * seconds / pace.speed.to_int_clamped(1, 100))
   @twin.advance(F64(seconds))
 }
 
@@ -113,6 +122,11 @@ pub fn Visit.point_at(self, at: Vec2) {
   @tab.point_at(css("canvas"), x, y)
 }
 
+pub fn Visit.finger_down(self, at: Vec2, finger: Int = 1) {
+  (x, y) = @in_window(at)
+  @tab.finger_down(css("canvas"), x, y, finger: finger)
+}
+
 // Calls a shower onto this place, on the page and in its twin.
 pub fn Visit.tap(edit self, at: Vec2) {
   @point_at(at)
@@ -155,10 +169,34 @@ pub fn Visit.titles(self) -> List<Text> {
   titles
 }
 
-// What the tile at this place says when the mouse rests on it.
+// Whether the button of this pace is pressed in.
+pub fn Visit.is_on(self, button: Str) -> Bool {
+  state = @tab.attribute(button, "aria-pressed")
+  expect state == "true" or state == "false"
+  state == "true"
+}
+
+// The first shower ends the greeting, so this also tells a test that none has been called.
+pub fn Visit.shows_greeting(self) -> Bool { @tab.is_visible("The Salt Keeps the Sky") }
+
+// What the tile that's pointed at says. Water on the flat says nothing.
+pub fn Visit.caption(self) -> Text? {
+  captions = @tab.texts(css(".kept"))
+  expect captions.size <= 1
+  captions.first()
+}
+
+// The same, once the mouse rests on this place.
 pub fn Visit.caption_at(self, at: Vec2) -> Text? {
   @point_at(at)
-  @tab.texts(css(".kept")).first()
+  @caption()
+}
+
+// Rests the mouse on a tile, and expects to be told when the twin's dried.
+pub fn Visit.expect_caption(self, id: PolygonId) {
+  tick = @twin.flat.pans[id].dried_at else panic("the mosaic isn't finished")
+  expect @caption_at(@twin.crust.sites[id])
+    == "Dried at {calendar.clock(tick)}, year {calendar.year(tick)}"
 }
 
 pub fn dried_at(clock: Str) -> Text { "Dried at {clock}, year 1" }
