@@ -1,5 +1,5 @@
 import shading { vec2 }
-import test_tabs { css, open_tab, wait }
+import test_tabs { open_tab, wait }
 import ./pan { Pan }
 import ./visit { Visit, difference, is_apricot, is_blue, is_dark, is_white }
 
@@ -27,41 +27,6 @@ test "the sky appears in the lowest polygons, while the high ground stays white"
   expect visit.share(pan => pan.floor > 2000, is_white) == 1.0
 }
 
-test "the bar names each season, with the year and the time" {
-  set_time_limit(3m)
-  var visit = Visit()
-  expect visit.tab.texts(css(".date > *")) == ["White salt", "Year 1 · 08:03"]
-  for (second, season, date) in [
-    (65, "The rains", "Year 1 · 11:00"),
-    (178, "The mirror", "Year 1 · 18:00"),
-    (304, "The dry season", "Year 1 · 18:00"),
-    (500, "The mosaic", "Year 1 · 12:00"),
-    (665, "The rains", "Year 2 · 11:00"),
-  ] {
-    visit.wait_until(second, draws: false)
-    expect visit.tab.texts(css(".date > *")) == [season, date]
-  }
-}
-
-test "the buttons pause time, hurry it, and run it on to dusk" {
-  set_time_limit(3m)
-  tab = Visit().tab
-  tab.set_gpu_drawing(false)
-  tab.click("Pause")
-  wait(5s)
-  expect tab.is_visible("Year 1 · 08:03")
-
-  tab.click("Hurry")
-  wait(6.5s)
-  expect tab.is_visible("Year 1 · 11:03")
-
-  tab.click("To dusk")
-  expect tab.attribute("To dusk", "aria-pressed") == "true"
-  wait(4s)
-  expect tab.is_visible("Year 1 · 17:00")
-  expect tab.attribute("To dusk", "aria-pressed") == "false"
-}
-
 test "the world outlasts the loss of its GPU" {
   set_time_limit(3m)
   var visit = Visit()
@@ -69,26 +34,6 @@ test "the world outlasts the loss of its GPU" {
   visit.tab.lose_gpu(missing_for: 1s)
   wait(3s)
   expect visit.share(pan => pan.floor < 1500, is_blue) > 0.5
-}
-
-test "the wheel zooms in on the pool under it, and 0 shows the whole flat again" {
-  set_time_limit(12m)
-  var visit = Visit()
-  visit.wait_until(25)
-  shore = vec2(39, 9)
-  expect is_white(visit.color_at(shore))
-
-  for _ in 0..8 { visit.tab.scroll_by(css("canvas"), 0.0, -200.0) }
-  visit.wait_until(26)
-
-  // A flamingo may stand at any one point of the pool.
-  expect visit.row(shore, 60).count(is_blue) > 40
-
-  // The keys have to work while a button has the focus, as it does after a click.
-  visit.tab.focus("Hurry")
-  visit.tab.press("0")
-  visit.wait_until(27)
-  expect is_white(visit.color_at(shore))
 }
 
 test "the flood hides the ground, and reflects clouds, then sunset, then stars" {

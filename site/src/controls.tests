@@ -1,5 +1,6 @@
+// The two bars, and the keys that choose a pace.
 import test_tabs { BrowserTab, becomes_true, css, wait }
-import ./visit { Visit }
+import ./visit { Visit, dried_at }
 
 with test_tabs
 
@@ -41,7 +42,7 @@ test "on a phone, a finger keeps a leaf, dates it, saves it and removes it" {
   tab.tap("Album")
   tab.finger_down(canvas, 180.0, 370.0)
   tab.finger_up()
-  expect tab.texts(css(".kept")) == ["Dried at 08:27, year 1"]
+  expect visit.caption() == dried_at("08:27")
 
   tab.finger_down(canvas, 100.0, 200.0)
   tab.finger_down(canvas, 140.0, 200.0, finger: 2)
@@ -58,13 +59,67 @@ test "on a phone, a finger keeps a leaf, dates it, saves it and removes it" {
   tab.finger_up()
   tab.tap("Remove")
   tab.tap(css("dialog button", text: "Remove"))
-  expect visit.bar() == "The mosaic, Year 1 · 12:24" and tab.count(css(".kept")) == 0
+  expect visit.bar() == "The mosaic, Year 1 · 12:24" and visit.caption() is none
 
   // The taps called no rain, or this would have a wet or a newer tile.
   visit.wait_until(504, draws: false)
   tab.point_at(canvas, 180.0, 370.0)
-  expect tab.texts(css(".kept")) == ["Dried at 08:27, year 1"]
+  expect visit.caption() == dried_at("08:27")
   tab.reload()
   tab.tap("Album")
   expect visit.messages() == ["Nothing is kept yet."]
+}
+
+test "the bar names each season, with the year and the time" {
+  set_time_limit(3m)
+  var visit = Visit()
+  expect visit.bar() == "White salt, Year 1 · 08:03"
+  for (second, season, date) in [
+    (65, "The rains", "Year 1 · 11:00"),
+    (178, "The mirror", "Year 1 · 18:00"),
+    (304, "The dry season", "Year 1 · 18:00"),
+    (500, "The mosaic", "Year 1 · 12:00"),
+    (665, "The rains", "Year 2 · 11:00"),
+  ] {
+    visit.wait_until(second, draws: false)
+    expect visit.bar() == "{season}, {date}"
+  }
+}
+
+test "the buttons pause time, hurry it, and run it on to dusk" {
+  set_time_limit(3m)
+  visit = Visit()
+  tab = visit.tab
+  tab.set_gpu_drawing(false)
+  tab.click("Pause")
+  wait(5s)
+  expect tab.is_visible("Year 1 · 08:03")
+
+  tab.click("Hurry")
+  wait(6.5s)
+  expect tab.is_visible("Year 1 · 11:03")
+
+  tab.click("To dusk")
+  expect visit.is_on("To dusk")
+  wait(4s)
+  expect tab.is_visible("Year 1 · 17:00")
+  expect not visit.is_on("To dusk")
+}
+
+test "each press of a pace's key turns it on or off once, however long it's held" {
+  set_time_limit(3m)
+  visit = Visit()
+  tab = visit.tab
+  for (key, button) in [("p", "Pause"), ("h", "Hurry"), ("d", "To dusk")] {
+    for is_on in [true, false] {
+      tab.key_down(key)
+      for _ in 0..4 {
+        expect visit.is_on(button) == is_on
+        tab.key_repeat(key)
+      }
+
+      tab.key_up(key)
+      expect visit.is_on(button) == is_on
+    }
+  }
 }

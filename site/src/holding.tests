@@ -1,8 +1,8 @@
 // Showers that are held: how long they last, what Pause and a gust do to them, and what ends them.
 import shading { Vec2, vec2 }
 import test_tabs { css, wait }
+import ./camera { move_view }
 import ./pace { Pace }
-import ./stage { move_view }
 import ./visit { Visit, dried_at, left_spot, spread_over, the_middle, visit_at_dusk }
 
 with test_tabs

@@ -4,7 +4,7 @@ import ./calendar { water_table }
 import ./flat { Flat }
 import ./lattice { PolygonId, polygon_count }
 import ./reflections { expect_reflections, is_undisturbed }
-import ./visit { Visit, difference }
+import ./visit { Visit, difference, spread_over }
 
 with test_tabs
 
@@ -80,4 +80,18 @@ test "a tile looks as its water did in its last instant" {
   visit.wait_until(502)
   expect last_seen.size >= 10
   for (at, color) in last_seen { expect difference(visit.color_at(at), color) <= 6 }
+}
+
+test "last year's tiles keep their sky and their date, and the next mosaic has the new ridges" {
+  set_time_limit(48m)
+  var visit = Visit()
+
+  // The clouds come round at 2,500 seconds.
+  for (second, year) in [(640, 1), (1102, 2), (2440, 4), (2902, 5)] {
+    visit.wait_until(second)
+    tiles = visit.polygons(pan => pan.moment_kept() is some(tick) and calendar.year(tick) == year)
+    expect_reflections(visit, tiles)
+    above_bar = tiles.filter(id => visit.twin.crust.sites[id].y < 37)
+    for id in spread_over(above_bar, 12) { visit.expect_caption(id) }
+  }
 }

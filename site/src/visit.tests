@@ -127,12 +127,25 @@ pub fn Visit.finger_down(self, at: Vec2, finger: Int = 1) {
   @tab.finger_down(css("canvas"), x, y, finger: finger)
 }
 
+pub fn Visit.finger_tap(self, at: Vec2) {
+  @finger_down(at)
+  @tab.finger_up()
+}
+
 // Calls a shower onto this place, on the page and in its twin.
 pub fn Visit.tap(edit self, at: Vec2) {
   @point_at(at)
   @tab.pointer_down()
   @tab.pointer_up()
   @twin.call_shower(at, @shower_radius())
+}
+
+// Drags the mouse in one move. The twin gets none of the rain that this may call.
+pub fn Visit.drag(self, from: Vec2, to: Vec2) {
+  @point_at(from)
+  @tab.pointer_down()
+  @point_at(to)
+  @tab.pointer_up()
 }
 
 pub fn Visit.shower_radius(self) -> F32 { crust.size.length() * 0.036 / @zoom }

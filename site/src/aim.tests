@@ -1,0 +1,98 @@
+// What the mouse and the ring point at.
+import shading { Vec2, round, vec2 }
+import test_tabs { css }
+import ./camera { move_view }
+import ./crust
+import ./grain { CpuGrain }
+import ./salt { Spot }
+import ./visit { Visit, spread_over }
+
+with test_tabs
+
+test "right beside a ridge, the caption names the tile that's drawn under the mouse" {
+  set_time_limit(6m)
+  var visit = Visit()
+  move_view(edit visit, :pinch)
+  visit.wait_until(502, draws: false)
+  pixel = visit.pixel_width()
+  spots = List.filled_by(600, x => {
+    Spot.new(
+      visit.corner + vec2(F32(x) + 20, 100) * pixel,
+      pixel,
+      visit.twin.crust.sites,
+      CpuGrain {},
+    )
+  })
+
+  for spot in spread_over(spots.filter(spot => 0.005 < spot.ridge.distance < 0.05), 30) {
+    caption = visit.caption_at(spot.at)
+    visit.expect_caption(spot.id)
+    expect visit.caption() == caption
+  }
+}
+
+test "a ring shows where the keys aim, stays in the window, and goes when the mouse moves" {
+  set_time_limit(3m)
+  visit = Visit()
+  tab = visit.tab
+  expect tab.count(css(".ring")) == 0
+  for _ in 0..25 { tab.press("shift+right") }
+  for _ in 0..5 { tab.press("shift+up") }
+  ring = tab.bounding_box(css(".ring"))
+  expect ((ring.x + ring.width / 2.0).round(), (ring.y + ring.height / 2.0).round())
+    == (640.0, 144.0)
+
+  tab.press("shift+r")
+  expect not visit.shows_greeting()
+  tab.point_at(css("canvas"), 100.0, 100.0)
+  expect tab.count(css(".ring")) == 0
+}
+
+test "the keys alone can find out when a tile dried, and rain on a corner of the flat" {
+  set_time_limit(6m)
+  var visit = Visit()
+  visit.wait_until(495, draws: false)
+  for key in ["+", "left", "up", "shift+left", "shift+up"] {
+    for _ in 0..30 { visit.tab.press(key) }
+  }
+
+  expect visit.caption() is not none
+  visit.tab.press("r")
+  visit.wait_until(497, draws: false)
+  visit.tab.point_at(css("canvas"), 1.0, 1.0)
+  expect visit.caption() is none
+}
+
+// Shift and an arrow move the keys' aim by a fortieth of the window. It starts from the middle
+// whenever the mouse has been used.
+fn aim_keys(visit: Visit, at: Vec2) {
+  way = ((at - visit.corner) / crust.size * visit.zoom * 40 - 20).map(round)
+  for (steps, key) in [(way.x, "right"), (-way.x, "left"), (way.y, "down"), (-way.y, "up")] {
+    for _ in 0..steps.to_int_clamped(0, 40) { visit.tab.press("shift+{key}") }
+  }
+}
+
+test "in every corner, the keys date the same tiles and call the same showers as the mouse" {
+  set_time_limit(12m)
+  var visit = Visit()
+  visit.wait_until(495, draws: false)
+  for _ in 0..10 { visit.tab.press("+") }
+  for _ in 0..30 { visit.tab.press("up") }
+  visit.zoom = 6
+  for (key, corner) in [
+    ("left", vec2(0, 0)), ("down", vec2(0, 1)), ("right", vec2(1, 1)), ("up", vec2(1, 0)),
+  ] {
+    for _ in 0..50 { visit.tab.press(key) }
+    visit.corner = corner * crust.size * 5 / 6
+    for id in spread_over(visit.polygons(_ => true), 2) {
+      site = visit.twin.crust.sites[id]
+      aim_keys(visit, site)
+      visit.tab.press("r")
+      visit.twin.call_shower(site, visit.shower_radius())
+      visit.wait_until(visit.twin.flat.now / 20 + 14, draws: false)
+      caption = visit.caption()
+      visit.expect_caption(id)
+      expect visit.caption() == caption
+    }
+  }
+}
