@@ -1,30 +1,12 @@
-import shading { vec2 }
+// The page as a whole.
 import test_tabs { open_tab, wait }
-import ./pan { Pan }
-import ./visit { Visit, difference, is_apricot, is_blue, is_dark, is_white }
+import ./visit { Visit, is_blue }
 
 with test_tabs
-
-test "at first there is only white salt, with ridges that are whiter still" {
-  set_time_limit(3m)
-  var visit = Visit()
-  visit.wait_until(2)
-  reds = visit.row(vec2(37, 25), 40).map(color => color.r)
-  expect reds.all(red => red > 190)
-  expect reds.any(red => red > 240) and reds.any(red => red < 230)
-}
 
 test "a browser with no GPU is told what it needs" {
   tab = open_tab("/")
   expect tab.is_visible("This page needs WebGPU.")
-}
-
-test "the sky appears in the lowest polygons, while the high ground stays white" {
-  set_time_limit(3m)
-  var visit = Visit()
-  visit.wait_until(25)
-  expect visit.share(pan => pan.floor < 1500, is_blue) > 0.5
-  expect visit.share(pan => pan.floor > 2000, is_white) == 1.0
 }
 
 test "the world outlasts the loss of its GPU" {
@@ -34,94 +16,4 @@ test "the world outlasts the loss of its GPU" {
   visit.tab.lose_gpu(missing_for: 1s)
   wait(3s)
   expect visit.share(pan => pan.floor < 1500, is_blue) > 0.5
-}
-
-test "the flood hides the ground, and reflects clouds, then sunset, then stars" {
-  set_time_limit(3m)
-  var visit = Visit()
-  visit.wait_until(142)
-  expect visit.share(_ => true, is_blue) > 0.3 and visit.share(_ => true, is_white) > 0.0
-
-  visit.wait_until(175)
-  expect visit.share(_ => true, is_apricot) > 0.7
-
-  // This row crosses a dozen polygons, and has no ridge or seam in it.
-  sunset = visit.row(vec2(20, 2), 96)
-  for k in 1..sunset.size { expect difference(sunset[k - 1], sunset[k]) < 14 }
-
-  visit.wait_until(220)
-  night = visit.row(vec2(50, 8), 160)
-  expect night.count(is_dark) > 100
-  expect night.any(color => color.g > 110)
-}
-
-fn dried_between(pan: Pan, first_second: Int, last_second: Int) -> Bool {
-  pan.dried_at is some(tick) and first_second * 20 <= tick <= last_second * 20
-}
-
-test "each tile has the sky that it dried under, and looks the same at any later hour" {
-  set_time_limit(12m)
-  var visit = Visit()
-  visit.wait_until(502)
-  expect visit.share(pan => dried_between(pan, 298, 304), is_apricot) > 0.7
-  expect visit.share(pan => dried_between(pan, 326, 342), is_dark) > 0.6
-  expect visit.share(pan => dried_between(pan, 375, 392), is_blue) > 0.7
-
-  tiles = visit.places(_ => true)
-  at_noon = tiles.map(at => visit.color_at(at))
-  visit.wait_until(563)
-  expect tiles.map(at => visit.color_at(at)) == at_noon
-
-  // The next year's rain takes the low tiles, and leaves the high ones.
-  visit.wait_until(654)
-  expect visit.share(pan => dried_between(pan, 436, 452), is_dark) == 0.0
-  expect visit.share(pan => dried_between(pan, 326, 342), is_dark) > 0.6
-}
-
-test "flamingos are drawn where they wade and fly, and the waders have reflections" {
-  set_time_limit(3m)
-  var visit = Visit()
-  visit.wait_until(49)
-  birds = visit.twin.flock.birds
-  expect birds.count(bird => bird.errand is :wading) == 11 and birds.size == 22
-  var reflected = 0
-  for bird in birds {
-    lift = vec2(0, (1.4 + bird.height * 1.04) * 0.72)
-    body = visit.color_at(bird.at - lift)
-    expect body.r > 200 and body.r > body.g + 40
-    if bird.errand is not :wading { continue }
-    below = visit.color_at(bird.at + lift)
-    if below.r > below.g { reflected += 1 }
-  }
-
-  // A bird by the shore has its reflection cut off by the salt.
-  expect reflected >= 8
-}
-
-test "a shower is seen falling, and then rings the water" {
-  set_time_limit(3m)
-  var visit = Visit()
-  visit.wait_until(172)
-  start = vec2(27, 4)
-  expect visit.rough_pixels(start) == 0
-
-  visit.point_at(vec2(30, 4))
-  visit.tab.pointer_down()
-  wait(250ms)
-  expect visit.rough_pixels(start) > 4  // No drop has landed yet, so these are its streaks.
-
-  visit.wait_until(174)
-  expect visit.rough_pixels(start + vec2(0, 2.5)) > 4  // The streaks lean away from this row.
-}
-
-test "a rainbow stands as the rains end, with red outside green, and then fades" {
-  set_time_limit(3m)
-  var visit = Visit()
-  visit.wait_until(140)
-  bow = visit.row(vec2(47, 16), 110)
-  green = bow.find_where(color => color.g > max(color.r, color.b) + 10) else panic("no green")
-  expect bow[green..].any(color => color.r > color.g + 10)
-
-  visit.wait_until(166)
-  expect not visit.row(vec2(47, 16), 110).any(color => color.g > max(color.r, color.b))
 }

@@ -1,7 +1,7 @@
 import shading { vec2 }
 import test_tabs { css, wait }
 import ./reflections { expect_reflections }
-import ./visit { Visit, is_white, the_middle, the_top }
+import ./visit { Visit, dried_at, is_white, the_middle, the_top }
 
 with test_tabs
 
@@ -11,10 +11,7 @@ test "the album opens on its newest leaf, and turning stops at either end" {
   tab = visit.tab
   tab.press("a")
   expect visit.messages() == ["Nothing is kept yet."]
-  visit.wait_until(403, draws: false)
-  tab.press("k")
-  visit.wait_until(650, draws: false)
-  tab.press("k")
+  visit.keep_at([403, 650])
 
   tab.click("Album")
   expect visit.bar() == "Year 2 · 10:18, 3 of 3"
@@ -59,8 +56,7 @@ test "a leaf that's opened at night is, pixel for pixel, the mosaic as it looked
 test "an early leaf has the first ridges, white salt, and its pools as tiles of that instant" {
   set_time_limit(12m)
   var visit = Visit()
-  visit.wait_until(25, draws: false)
-  visit.tab.press("k")
+  visit.keep_at([25])
   then = copy visit.twin
   visit.wait_until(502, draws: false)
   visit.tab.press("a")
@@ -76,23 +72,21 @@ test "a shower after Keep changes the year's leaf, and not the one that was kept
   set_time_limit(6m)
   var visit = Visit()
   tab = visit.tab
-  visit.wait_until(502, draws: false)
-  tab.press("k")
+  visit.keep_at([502])
   expect visit.messages() == ["Kept."]
-  visit.wait_until(526, draws: false)
-  tab.press("k")
+  visit.keep_at([526])
   expect visit.messages() == ["Already in the album."]
   tab.press("r")
   visit.wait_until(650, draws: false)
 
   tab.press("a")
   for (bar, caption) in [
-    ("Year 1, 2 of 2", "Dried at 18:00, year 1"),
-    ("Year 1 · 12:24, 1 of 2", "Dried at 08:27, year 1"),
+    ("Year 1, 2 of 2", dried_at("18:00")),
+    ("Year 1 · 12:24, 1 of 2", dried_at("08:27")),
   ] {
     expect visit.bar() == bar
     expect visit.caption_at(the_middle) == caption
-    expect visit.caption_at(the_top) == "Dried at 13:35, year 1"
+    expect visit.caption_at(the_top) == dried_at("13:35")
     tab.click("Previous")
   }
 }
@@ -101,8 +95,7 @@ test "nothing that's done in the album changes the flat's moment, pace, view or 
   set_time_limit(12m)
   var visit = Visit()
   tab = visit.tab
-  visit.wait_until(502, draws: false)
-  tab.press("k")
+  visit.keep_at([502])
   places = visit.places(_ => true).filter(at => at.y < 30)
   zoomed_out = places.map(at => visit.caption_at(at))
   for key in ["+", "+", "left"] { tab.press(key) }
@@ -125,14 +118,14 @@ test "nothing that's done in the album changes the flat's moment, pace, view or 
   // The button is still down, but the drag doesn't go on to move the flat.
   tab.press("escape")
   expect visit.bar() == "The mosaic, Year 1 · 12:24"
-  expect tab.attribute("Hurry", "aria-pressed") == "true"
+  expect visit.is_on("Hurry")
   expect places.map(at => visit.caption_at(at)) == zoomed_in
   tab.pointer_up()
 
   tab.press("h")
   tab.press("0")
   visit.wait_until(590, draws: false)
-  expect visit.caption_at(the_middle) == "Dried at 08:27, year 1"
+  expect visit.caption_at(the_middle) == dried_at("08:27")
   tab.press("k")
   expect visit.messages() == ["Already in the album."]
 }
@@ -141,13 +134,9 @@ test "in a leaf, a drag moves the view, which turning keeps, and a tap or the ri
   set_time_limit(6m)
   var visit = Visit()
   (tab, canvas) = (visit.tab, css("canvas"))
-  visit.wait_until(403, draws: false)
-  tab.press("k")
-  visit.wait_until(404, draws: false)
-  tab.press("k")
+  visit.keep_at([403, 404])
   tab.press("a")
-  tab.finger_down(canvas, 320.0, 192.0)
-  tab.finger_up()
+  visit.finger_tap(the_middle)
   expect tab.texts(css(".notice")) == ["Under water at 17:10, year 1"]  // There's no hint.
   tab.press("[")
   expect tab.texts(css(".notice")) == ["Under water at 17:05, year 1"]
@@ -166,9 +155,9 @@ test "in a leaf, a drag moves the view, which turning keeps, and a tap or the ri
 
   tab.press("]")
   for _ in 0..15 { tab.press("shift+up") }
-  expect tab.texts(css(".notice")) == ["Dried at 13:35, year 1"]
+  expect tab.texts(css(".notice")) == [dried_at("13:35")]
   (visit.corner, visit.zoom) = (vec2(40.0 / 3.0, 0), 6)
-  expect visit.caption_at(the_top) == "Dried at 13:35, year 1"
+  expect visit.caption_at(the_top) == dried_at("13:35")
 }
 
 test "Remove asks first, and then shows the next leaf, else the previous one, else the flat" {

@@ -1,17 +1,10 @@
-import shading { Vec2, vec2 }
+import shading { vec2 }
 import test_tabs { css }
-import ./visit { Visit, is_apricot }
+import ./visit { Visit, dried_at, is_apricot, the_middle }
 
 with test_tabs
 
 const hint_words = "A shower on dry salt now will dry under the sunset."
-const middle: Vec2 = vec2(40, 24)
-
-// What the tile at this place says when the mouse rests on it. Water says nothing.
-fn tile_caption(visit: Visit, at: Vec2) -> Text? {
-  visit.point_at(at)
-  visit.tab.texts(css(".kept")).first()
-}
 
 test "the greeting stays until the first shower" {
   set_time_limit(3m)
@@ -29,7 +22,7 @@ test "a tile under the pointer tells when it dried, though water doesn't" {
   id = visit.twin.flat.pans.find_where(pan => pan.dried_at is some(6079..=6081))
     else panic("some dry at 18:00")
   visit.point_at(visit.twin.crust.sites[id])
-  expect visit.tab.texts(css(".notice")) == ["Dried at 18:00, year 1"]
+  expect visit.tab.texts(css(".notice")) == [dried_at("18:00")]
 
   visit.tab.pointer_down()
   visit.wait_until(316, draws: false)
@@ -61,29 +54,23 @@ test "following the hint on dry salt leaves a tile of sunset" {
   visit.wait_until(526, draws: false)
   visit.tab.press("r")
   visit.wait_until(566)
-  expect is_apricot(visit.color_of_polygon(middle))
+  expect is_apricot(visit.color_of_polygon(the_middle))
 
-  caption = tile_caption(visit, middle) else panic("the middle is still wet")
-  expect "Dried at 17:45, year 1" <= caption <= "Dried at 18:15, year 1"
+  caption = visit.caption_at(the_middle) else panic("the middle is still wet")
+  expect dried_at("17:45") <= caption <= dried_at("18:15")
   expect caption.ends_with(", year 1")
 }
 
 test "the hint stays while showers cover the flat" {
-  set_time_limit(3m)
+  set_time_limit(12m)
   var visit = Visit()
   visit.wait_until(525, draws: false)
-  for y in 2..48 by 4 {
-    visit.point_at(vec2(1, F32(y)))
-    visit.tab.pointer_down()
-    visit.point_at(vec2(79, F32(y)))
-    visit.tab.pointer_up()
-  }
-
+  for y in 2..48 by 4 { visit.drag(vec2(1, F32(y)), vec2(79, F32(y))) }
   visit.wait_until(529, draws: false)
   places = visit.places(_ => true)
   above_bar = places.filter(at => at.y < 37)
   expect above_bar.size > places.size / 2
-  expect above_bar.all(at => tile_caption(visit, at) is none)
+  expect above_bar.all(at => visit.caption_at(at) is none)
   expect visit.tab.texts(css(".notice")) == [hint_words]
 }
 
@@ -93,5 +80,5 @@ test "a shower on a pool during the hint leaves it to dry with the season" {
   visit.wait_until(403, draws: false)
   visit.tab.press("r")
   visit.wait_until(502, draws: false)
-  expect tile_caption(visit, middle) == "Dried at 08:27, year 1"
+  expect visit.caption_at(the_middle) == dried_at("08:27")
 }

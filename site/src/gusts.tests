@@ -49,7 +49,7 @@ test "while time is paused, G shows tiles of the water's sky, and Keep keeps the
   tab.press("g")
   visit.twin.send_gust(the_middle, visit.shower_radius())
   visit.draw()
-  expect tab.attribute("Pause", "aria-pressed") == "true"
+  expect visit.is_on("Pause")
   expect visit.bar() == "The mosaic, Year 1 · 17:35"
   expect_reflections(visit, visit.polygons(pan => pan.moment_kept() == 532 * 20))
   expect visit.caption_at(the_middle) == dried_at("17:35")
@@ -91,11 +91,11 @@ test "G blows at the ring, though the mouse is over the picture" {
   // Shift may still be down from aiming.
   if each(some("g"), some("shift+g"), none) is some(key) {
     tab.press(key)
-    expect tab.texts(css(".kept")) == [dried_at("17:25")]
+    expect visit.caption() == dried_at("17:25")
     expect visit.caption_at(vec2(48, 24)) == dried_at("17:25")
   } else {
     visit.wait_until(590, draws: false)
-    expect tab.texts(css(".kept")) == [dried_at("18:04")]
+    expect visit.caption() == dried_at("18:04")
   }
 }
 
@@ -191,14 +191,15 @@ test "one press of G is one gust, however long it's held" {
 
 test "G leaves the greeting and the pace as they were, and the picture's description tells of it" {
   set_time_limit(3m)
-  tab = Visit().tab
+  visit = Visit()
+  tab = visit.tab
   for button in ["Pause", "Hurry", "To dusk"] {
     tab.click(button)
     tab.press("g")
-    expect tab.attribute(button, "aria-pressed") == "true"
+    expect visit.is_on(button)
   }
 
-  expect tab.is_visible("The Salt Keeps the Sky")
+  expect visit.shows_greeting()
   expect tab.attribute(css("canvas"), "aria-label") is some(words)
     and words.contains("Press G to send a gust")
 }

@@ -91,7 +91,7 @@ fn Viewer.act(edit self, step: Step, edit dice: random.Rng) {
     }
   }
 
-  expect tab.attribute("Pause", "aria-pressed") == "{@pace == :paused}"
+  expect @visit.is_on("Pause") == (@pace == :paused)
 }
 
 test "a shower falls while it's held and time runs, and only a choice or a new press ends a pause" {
