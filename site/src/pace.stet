@@ -30,12 +30,3 @@ fn next_dusk(now: Tick) -> Tick {
   while not (calendar.hour(F64(tick - 1)) < dusk_hour <= calendar.hour(F64(tick))) { tick += 1 }
   tick
 }
-
-test "a run to dusk stops there, and the next one goes on to the next day's" {
-  var world = World()
-  for second in [160, 292] {
-    var pace = Pace.to_dusk
-    while pace == :to_dusk { pace.run(edit world, 0.25) }
-    expect (pace, world.flat.now) == (:natural, second * 20)
-  }
-}

@@ -1,4 +1,5 @@
 import shading { vec2 }
+import ./pan { Pan }
 
 // Watches until this second, with frames whose lengths go round this list. The last is cut short.
 fn watch(edit world: World, second: Int, chosen: Pace, frames: [F64], held: [Shower] = []) {
@@ -10,62 +11,66 @@ fn watch(edit world: World, second: Int, chosen: Pace, frames: [F64], held: [Sho
   }
 }
 
-// The first year, with taps on a shore and on the finished mosaic, and then a held shower.
-fn showered_year(pace: Pace, frames: [F64]) -> World {
+// What the viewer does at some second. `hold` ends there, and began with the deed before it.
+type Deed = shower(Shower) | gust(Shower) | hold(Shower)
+
+fn first_year(deeds: [(Int, Deed)], pace: Pace, frames: [F64]) -> World {
   var world = World()
-  for (start, spot) in [(390, vec2(40, 12)), (520, vec2(20, 30))] {
-    for second in start..start + 4 {
-      watch(edit world, second, pace, frames)
-      world.call_shower(spot, 3)
+  for (second, deed) in deeds {
+    held: List<Shower> = if deed is :hold(shower) { [shower] } else { [] }
+    watch(edit world, second, pace, frames, held: held)
+    match deed {
+      :shower(shower) => world.call_shower(shower.at, shower.radius)
+      :gust(gust) => world.send_gust(gust.at, gust.radius)
+      :hold(_) => {}
     }
   }
 
-  watch(edit world, 527, pace, frames, held: [Shower { at: vec2(60, 20), radius: 3 }])
   watch(edit world, 600, pace, frames)
   world
+}
+
+// Expects these deeds to leave one mosaic, whatever the pace and the frames, and returns its pans.
+fn the_one_mosaic(deeds: [(Int, Deed)]) -> List<Pan> {
+  wanted = first_year(deeds, :natural, [0.05])
+  uneven: List<F64> = [0.0, 0.001, 0.25, 1.0 / 144.0, 0.049, 0.051, 0.1]
+  for pace in [Pace.natural, :hurried, :to_dusk] {
+    for frames in [uneven, [1.0 / 60.0]] {
+      world = first_year(deeds, pace, frames)
+      expect world.flat == wanted.flat and world.crust == wanted.crust
+    }
+  }
+
+  wanted.flat.pans
 }
 
 test "every pace and every length of frame gives the same mosaic, showers and all" {
   set_time_limit(5m)
-  wanted = showered_year(:natural, [0.05])
-  expect wanted.flat.pans.count(pan => pan.dried_at is some(10_400..=12_000)) > 20
 
-  uneven: List<F64> = [0.0, 0.001, 0.25, 1.0 / 144.0, 0.049, 0.051, 0.1]
-  for pace in [Pace.natural, :hurried, :to_dusk] {
-    for frames in [uneven, [1.0 / 60.0]] {
-      world = showered_year(pace, frames)
-      expect world.flat == wanted.flat and world.crust == wanted.crust
-    }
-  }
-}
-
-// Gusts on a shore, on a shower that's still falling, and on the edge of a deep puddle.
-fn gusty_year(pace: Pace, frames: [F64]) -> World {
-  var world = World()
-  for (start, seconds, spot) in [(390, 3, vec2(40, 12)), (510, 1, vec2(20, 30))] {
-    watch(edit world, start, pace, frames)
-    world.call_shower(spot, 6)
-    watch(edit world, start + seconds, pace, frames)
-    world.send_gust(spot + vec2(2, 0), 6)
+  // Taps on a shore and on the finished mosaic, and then a held shower.
+  var deeds = List<(Int, Deed)>()
+  for (start, at) in [(390, vec2(40, 12)), (520, vec2(20, 30))] {
+    for second in start..start + 4 { deeds.push((second, :shower(Shower { at, radius: 3 }))) }
   }
 
-  watch(edit world, 527, pace, frames, held: [Shower { at: vec2(60, 20), radius: 3 }])
-  world.send_gust(vec2(62, 20), 3)
-  watch(edit world, 600, pace, frames)
-  world
+  deeds.push((527, :hold(Shower { at: vec2(60, 20), radius: 3 })))
+  expect the_one_mosaic(deeds).count(pan => pan.dried_at is some(10_400..=12_000)) > 20
 }
 
 test "the same showers and gusts give the same mosaic at every pace and length of frame" {
   set_time_limit(5m)
-  wanted = gusty_year(:natural, [0.05])
-  for second in [393, 511, 527] {
-    expect wanted.flat.pans.count(pan => pan.dried_at == second * 20) > 5
-  }
 
-  uneven: List<F64> = [0.0, 0.001, 0.25, 1.0 / 144.0, 0.049, 0.051, 0.1]
-  for pace in [Pace.natural, :hurried, :to_dusk] {
-    for frames in [uneven, [1.0 / 60.0]] { expect gusty_year(pace, frames).flat == wanted.flat }
-  }
+  // Gusts on a shore, on a shower that's still falling, and on the edge of a deep puddle.
+  pans = the_one_mosaic([
+    (390, :shower(Shower { at: vec2(40, 12), radius: 6 })),
+    (393, :gust(Shower { at: vec2(42, 12), radius: 6 })),
+    (510, :shower(Shower { at: vec2(20, 30), radius: 6 })),
+    (511, :gust(Shower { at: vec2(22, 30), radius: 6 })),
+    (527, :hold(Shower { at: vec2(60, 20), radius: 3 })),
+    (527, :gust(Shower { at: vec2(62, 20), radius: 3 })),
+  ])
+
+  for second in [393, 511, 527] { expect pans.count(pan => pan.dried_at == second * 20) > 5 }
 }
 
 type Frames = List<u8> where it.size <= 6
@@ -85,9 +90,9 @@ test "frames of any length add up, and no time is lost between them" (frames_in_
 
 test "a run to dusk stops on its very tick, whatever the frame, and goes on into the next year" {
   set_time_limit(3m)
-  frame = each(1.0 / 144.0, 1.0 / 60.0, 0.23)
+  (start, frame) = each((0.0, 0.25), (0.037, 1.0 / 144.0), (0.037, 1.0 / 60.0), (0.037, 0.23))
   var world = World()
-  world.advance(0.037)
+  world.advance(start)
   for second in [160, 292, 402, 525, 760] {
     var pace = Pace.to_dusk
     while pace == :to_dusk { pace.run(edit world, frame) }
