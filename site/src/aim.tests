@@ -1,11 +1,11 @@
-// What the mouse and the ring point at.
+// What the mouse, a finger's tap and the ring point at.
 import shading { Vec2, round, vec2 }
 import test_tabs { css }
 import ./camera { move_view }
 import ./crust
 import ./grain { CpuGrain }
 import ./salt { Spot }
-import ./visit { Visit, spread_over }
+import ./visit { Visit, dried_at, left_spot, spread_over, the_middle, the_top }
 
 with test_tabs
 
@@ -29,6 +29,41 @@ test "right beside a ridge, the caption names the tile that's drawn under the mo
     visit.expect_caption(spot.id)
     expect visit.caption() == caption
   }
+}
+
+test "the mouse's caption goes when fingers lift, until it moves, and when it's on the bar" {
+  set_time_limit(12m)
+  var visit = Visit(pixels_per_step: 16)
+  visit.wait_until(502, draws: false)
+  expect visit.caption_at(the_middle) == dried_at("08:27")
+  visit.tab.press("p")
+  for finger in [1, 2] {
+    visit.finger_down(left_spot + vec2(5 * F32(finger), 0), finger: finger)
+  }
+
+  for finger in [1, 2] { visit.tab.finger_up(finger: finger) }
+  expect visit.caption() is none and visit.is_on("Pause")
+  expect visit.caption_at(the_middle + vec2(visit.pixel_width(), 0)) == dried_at("08:27")
+  visit.tab.hover("Keep")
+  expect visit.caption() is none
+}
+
+test "a tap dates a leaf's tile however the view moves, until the mouse moves or the album closes" {
+  set_time_limit(12m)
+  var visit = Visit(pixels_per_step: 16)
+  tab = visit.tab
+  visit.keep_at([502])
+  tab.press("a")
+  visit.finger_tap(the_middle)
+  expect visit.caption() == dried_at("08:27")
+  for key in ["+", "+", "+", "left"] { tab.press(key) }
+  expect visit.caption() == dried_at("08:27")
+  tab.press("0")
+  expect visit.caption_at(the_top) == dried_at("13:35")
+  visit.finger_tap(the_middle)
+  expect visit.caption() == dried_at("08:27")
+  tab.press("a")
+  expect visit.bar() == "The mosaic, Year 1 · 12:24" and visit.caption() is none
 }
 
 test "a ring shows where the keys aim, stays in the window, and goes when the mouse moves" {

@@ -1,5 +1,5 @@
 import shading { vec2 }
-import test_tabs { css }
+import test_tabs { css, wait }
 import ./visit { Visit, dried_at, is_apricot, the_middle }
 
 with test_tabs
@@ -13,6 +13,16 @@ test "the greeting stays until the first shower" {
     == ["The Salt Keeps the Sky", "Press or drag to call a shower. Scroll or pinch to look closer."]
   tab.press("r")
   expect tab.count(css(".notice")) == 0
+}
+
+test "with no shower, the greeting goes after twenty seconds" {
+  set_time_limit(3m)
+  var visit = Visit(pixels_per_step: 16)
+  visit.wait_until(19, draws: false)
+  wait(750ms)
+  expect visit.shows_greeting()
+  wait(250ms)
+  expect not visit.shows_greeting() and visit.bar() == "The rains, Year 1 · 08:55"
 }
 
 test "a tile under the pointer tells when it dried, though water doesn't" {

@@ -224,6 +224,25 @@ test "a held shower waits through a pause, and goes on when time does" {
   expect visit.caption_at(the_middle) == dried_at("02:36")
 }
 
+test "R's shower can be aimed while paused, and then falls only where the ring has stopped" {
+  set_time_limit(12m)
+  var visit = visit_at_dusk()
+  hold(visit, :key)
+  visit.run_for(2)
+  visit.tab.press("p")
+  for _ in 0..12 { visit.tab.press("shift+right") }
+  wait(1s)
+  expect visit.caption() == dried_at("19:00")
+  visit.tab.press("p")
+  visit.run_for(2)
+  release(visit, :key)
+  visit.wait_until(590, draws: false)
+  expect visit.caption() == dried_at("18:18")
+  for (x, clock) in [(64, "18:18"), (40, "18:20"), (52, "11:01")] {
+    expect visit.caption_at(vec2(F32(x), 24)) == dried_at(clock)
+  }
+}
+
 test "a finger that was still waiting to rain starts time only if it came after Pause" {
   set_time_limit(3m)
   visit = Visit()
@@ -235,6 +254,26 @@ test "a finger that was still waiting to rain starts time only if it came after 
     release(visit, :finger)
     expect visit.is_on("Pause") != is_new and visit.shows_greeting() != is_new
   }
+}
+
+test "a pause that's chosen afresh outlasts a waiting finger and Ctrl+R, but not a plain R" {
+  set_time_limit(3m)
+  var visit = Visit(pixels_per_step: 16)
+  tab = visit.tab
+  visit.wait_until(13, draws: false)
+  tab.press("p")
+  hold(visit, :finger)
+  for keys in ["p p", "ctrl+r ctrl+k ctrl+h"] {
+    for key in keys.words() { tab.press(key) }
+    wait(1s)
+    expect visit.is_on("Pause") and visit.bar() == "The rains, Year 1 · 08:36"
+    expect visit.shows_greeting() and visit.messages().is_empty()
+  }
+
+  tab.press("r")
+  expect not visit.is_on("Pause") and not visit.shows_greeting()
+  visit.run_for(1)
+  expect visit.bar() == "The rains, Year 1 · 08:39"
 }
 
 // What ends them, apart from their own release.

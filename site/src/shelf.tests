@@ -1,5 +1,5 @@
-import test_tabs { TestColor, css, wait }
-import ./visit { Visit, the_middle, the_top }
+import test_tabs { TestColor, becomes_true, wait }
+import ./visit { Visit, dried_at, the_middle, the_top, visit_at_dusk }
 
 with test_tabs
 
@@ -18,6 +18,44 @@ test "Keep says what it did, once for each press, and a year's end says nothing"
   tab.click("Keep")
   expect visit.messages() == ["Already in the album."]
   expect visit.titles() == ["Year 1 · 17:05", "Year 1"]
+}
+
+test "a paused gust makes a new leaf of the same instant, but only if it dries something" {
+  set_time_limit(12m)
+  var visit = visit_at_dusk()
+  tab = visit.tab
+  tab.press("r")
+  visit.wait_until(532, draws: false)
+  tab.press("p")
+  for words in ["Kept.", "Kept.", "Already in the album."] {
+    tab.press("k")
+    expect visit.messages().first() == words
+    tab.press("g")
+  }
+
+  tab.press("a")
+  expect visit.bar() == "Year 1 · 17:35, 2 of 2"
+  expect visit.caption_at(the_middle) == dried_at("17:35")
+  tab.press("[")
+  expect visit.bar() == "Year 1 · 17:35, 1 of 2"
+  expect visit.caption() == "Under water at 17:35, year 1"
+}
+
+test "a run to dusk across a year's end silently adds that year's leaf, which can be saved" {
+  set_time_limit(12m)
+  visit = visit_at_dusk()
+  tab = visit.tab
+  tab.press("d")
+  while visit.is_on("To dusk") {
+    wait(250ms)
+    expect visit.messages().is_empty()
+  }
+
+  expect visit.bar() == "The mirror, Year 2 · 17:00"
+  tab.press("a")
+  expect visit.bar() == "Year 1, 1 of 1"
+  tab.click("Save picture")
+  expect becomes_true(5s, () => tab.downloads().map(file => file.name) == ["salt-year-1.png"])
 }
 
 test "leaves of two years have their own ridges, and look and read the same after a reload" {

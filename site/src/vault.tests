@@ -81,6 +81,21 @@ test "a leaf that the browser won't store lasts for the visit, and leaves can st
   expect visit.titles() == ["Year 1 · 08:36"]
 }
 
+test "a year's leaf that the browser won't store lasts for the visit, and nothing is said" {
+  set_time_limit(12m)
+  var visit = Visit(pixels_per_step: 16)
+  tab = visit.tab
+  visit.wait_until(590, draws: false)
+  tab.set_storage_full(true)
+  visit.wait_until(601, draws: false)
+  expect visit.messages().is_empty() and visit.titles() == ["Year 1"]
+
+  tab.set_storage_full(false)
+  tab.reload()
+  tab.press("a")
+  expect visit.messages() == ["Nothing is kept yet."]
+}
+
 const already = "Already in the album."
 const for_now = "Kept for this visit only."
 
