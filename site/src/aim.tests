@@ -123,7 +123,7 @@ test "in every corner, the keys date the same tiles and call the same showers as
       site = visit.twin.crust.sites[id]
       aim_keys(visit, site)
       visit.tab.press("r")
-      visit.twin.call_shower(site, visit.shower_radius())
+      visit.twin.call_shower(visit.patch_at(site))
       visit.wait_until(visit.twin.flat.now / 20 + 14, draws: false)
       caption = visit.caption()
       visit.expect_caption(id)

@@ -24,8 +24,8 @@ const leaf_label = "A leaf of the album: the salt flat as it was kept. The arrow
 
 // A point of the window is turned into a place on the flat only after the window has been measured.
 // A handler can't leave that to the frames, since there are none while the GPU is away.
-claim before stage.call_shower(_, _) { stage.resize called }
-claim before stage.send_gust(_, _) { stage.resize called }
+claim before stage.call_shower(_) { stage.resize called }
+claim before stage.send_gust(_) { stage.resize called }
 claim before stage.advance(_, _) { stage.resize called }
 claim before stage.look(_) { stage.resize called }
 

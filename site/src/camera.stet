@@ -1,12 +1,17 @@
 // Which part of the flat the window shows. The flat always covers the window, whatever its shape.
 import shading { Camera2d, Vec2, vec2 }
+import vectors
 import extra/gestures { Motion }
 import extra/zoomable/zoom { Extent, Zoom, point_at }
 import ./crust
+import ./patch { Patch }
 
 const most_zoom = 6.0
 
-// The window's width and height are in CSS pixels, as a pointer's place is.
+// A point of the window, in CSS pixels. A plain Vec2 is a place on the flat.
+pub type Point = vectors.Vec2<F64>
+
+// The window's width and height are in CSS pixels too.
 pub type Camera { zoom: Zoom, pub readonly width: F64, pub readonly height: F64 }
 
 pub fn Camera.new() -> Camera { Camera { zoom: Zoom(), width: 1.0, height: 1.0 } }
@@ -15,6 +20,8 @@ pub fn Camera.resize(edit self, width: F64, height: F64) {
   (@width, @height) = (max(width, 1.0), max(height, 1.0))
   @follow(Motion { x: 0.0, y: 0.0 })  // This brings the view back inside the flat's edges.
 }
+
+pub fn Camera.size(self) -> Point { vectors.vec2(@width, @height) }
 
 pub fn Camera.zoomed_out(self) -> Camera {
   var camera = Camera()
@@ -28,16 +35,21 @@ pub fn Camera.follow(edit self, motion: Motion) {
 }
 
 // The place on the flat that's under this point of the window.
-pub fn Camera.place_under(self, x: F64, y: F64) -> Vec2 {
+pub fn Camera.place_under(self, point: Point) -> Vec2 {
   (across, down) = @extents()
-  share_across = point_at(x, @zoom.x, @zoom.scale, across)
-  share_down = point_at(y, @zoom.y, @zoom.scale, down)
+  share_across = point_at(point.x, @zoom.x, @zoom.scale, across)
+  share_down = point_at(point.y, @zoom.y, @zoom.scale, down)
   vec2(F32(share_across), F32(share_down)) * crust.size
 }
 
+// A patch looks the same size however near the view is, so zooming in gives a finer one.
+pub fn Camera.patch_under(self, point: Point) -> Patch {
+  Patch { at: @place_under(point), radius: @view().size.length() * 0.036 }
+}
+
 pub fn Camera.view(self) -> Camera2d {
-  top_left = @place_under(0.0, 0.0)
-  Camera2d { top_left, size: @place_under(@width, @height) - top_left }
+  top_left = @place_under(Point.zero())
+  Camera2d { top_left, size: @place_under(@size()) - top_left }
 }
 
 fn Camera.extents(self) -> (Extent, Extent) {

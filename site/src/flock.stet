@@ -6,6 +6,7 @@ import ./calendar { Tick, ticks_per_second }
 import ./crust { Crust }
 import ./flamingo { Flamingo }
 import ./flat { Flat }
+import ./patch { Patch }
 
 const birds_per_skein = 11
 
@@ -142,15 +143,15 @@ fn wish(bird: Flamingo, waders: [Flamingo], pools: Pools) -> Vec2 {
 }
 
 // Puts up the birds that a shower falls on, and they settle again a little way off.
-pub fn Flock.startle(edit self, at: Vec2, radius: F32, pools: Pools) {
+pub fn Flock.startle(edit self, shower: Patch, pools: Pools) {
   claim @birds.size == old @birds.size
   claim every k, bird in @birds {
     bird.errand is :flying_to(_) or identical(bird, (old @birds)[k])
   }
 
   for k, edit bird in @birds {
-    away = bird.at - at
-    if bird.errand is not :wading or away.length() > radius + 2 { continue }
+    away = bird.at - shower.at
+    if bird.errand is not :wading or away.length() > shower.radius + 2 { continue }
     goal = pools.landing_near(bird.at + away.normalize_or_zero() * 20, pools.now + k) else continue
     bird.errand = :flying_to(goal)
   }

@@ -43,11 +43,11 @@ test "while time is paused, G shows tiles of the water's sky, and Keep keeps the
   var visit = visit_at_dusk()
   tab = visit.tab
   tab.press("r")
-  visit.twin.call_shower(the_middle, visit.shower_radius())
+  visit.twin.call_shower(visit.patch_at(the_middle))
   visit.wait_until(532, draws: false)
   tab.press("p")
   tab.press("g")
-  visit.twin.send_gust(the_middle, visit.shower_radius())
+  visit.twin.send_gust(visit.patch_at(the_middle))
   visit.draw()
   expect visit.is_on("Pause")
   expect visit.bar() == "The mosaic, Year 1 · 17:35"

@@ -71,7 +71,7 @@ pub live pointed_at = if @ring is some(shares) {
   @hovering.map(place_under)
 }
 
-fn place_under(at: Vec2<F64>) -> Vec2<F32> { stage.camera.place_under(at.x, at.y) }
+fn place_under(at: Vec2<F64>) -> Vec2<F32> { stage.camera.place_under(at) }
 
 // A button or a key that's let go in another tab or window may never be reported.
 task let_go_on_leaving {
@@ -177,7 +177,7 @@ fn rain_along_brush() {
   steps = ((held.at - held.from).length() / 15.0).ceil().to_int_clamped(1, 300)
   for step in 1..=steps {
     at = held.from.mix(held.at, F64(step) / F64(steps))
-    stage.call_shower(at.x, at.y)
+    stage.call_shower(at)
   }
 
   @brush = Brush { ..held, from: held.at, is_raining: true }
@@ -215,11 +215,11 @@ pub fn press_key(event: KeyEvent) {
       @shower_key = which_key(event)
       stage.start_time(stage.choices)
       at = in_window(@ring else middle)
-      stage.call_shower(at.x, at.y)
+      stage.call_shower(at)
     }
     some(:gust) => if not event.repeat {
       at = gust_aim()
-      stage.send_gust(at.x, at.y)
+      stage.send_gust(at)
     }
     some(:keep) => if not event.repeat { stage.keep() }
     some(:open_album) => if not event.repeat { browsing.open() }

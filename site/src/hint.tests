@@ -1,12 +1,13 @@
 import shading { vec2 }
 import ./pan { Floor }
+import ./patch { Patch }
 import ./world { World }
 
 // Taps sixty spots all over the picture, and gives the share of them that dry before night falls.
 fn share_drying_by_night(take world: World) -> F64 {
   called_at = world.flat.now
   spots = List.filled_by(60, k => vec2(F32(k % 10), F32(k / 10)) * 8 + 4)
-  for spot in spots { world.call_shower(spot, 3.4) }
+  for spot in spots { world.call_shower(Patch { at: spot, radius: 3.4 }) }
   while calendar.hour(world.time()) < 19.5 { world.advance(0.25) }
 
   dried = spots.count(spot => {

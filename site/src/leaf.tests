@@ -1,5 +1,6 @@
 import shading { vec2 }
 import ./pace { Pace }
+import ./patch { Patch }
 import ./world { World }
 
 test "a leaf has its instant's ridges, tiles, water and white salt, on both sides of the shift" {
@@ -25,7 +26,7 @@ test "a year's leaf is of the instant that the year turned, at any pace, puddles
   set_time_limit(2m)
   var start = World()
   start.advance(597.0)
-  start.call_shower(vec2(40, 24), 3)
+  start.call_shower(Patch { at: vec2(40, 24), radius: 3 })
   expect start.last_year is none
 
   var stepped = copy start

@@ -1,6 +1,7 @@
 // How fast time passes.
 import ./calendar { Tick }
-import ./world { Shower, World }
+import ./patch { Patch }
+import ./world { World }
 
 pub table Pace | speed: F64 {
   paused       | 0.0
@@ -13,7 +14,7 @@ pub table Pace | speed: F64 {
 pub const dusk_hour = 17.0
 
 // Moves the world on by this many of the viewer's seconds. A run to dusk ends when it gets there.
-pub fn Pace.run(edit self, edit world: World, seconds: F64, held: [Shower] = []) {
+pub fn Pace.run(edit self, edit world: World, seconds: F64, held: [Patch] = []) {
   claim if old self == :paused { self == :paused and identical(world, old world) }
 
   var span = seconds * @speed

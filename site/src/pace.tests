@@ -2,7 +2,7 @@ import shading { vec2 }
 import ./pan { Pan }
 
 // Watches until this second, with frames whose lengths go round this list. The last is cut short.
-fn watch(edit world: World, second: Int, chosen: Pace, frames: [F64], held: [Shower] = []) {
+fn watch(edit world: World, second: Int, chosen: Pace, frames: [F64], held: [Patch] = []) {
   var pace = chosen, count = 0
   while world.flat.now < second * 20 {
     seconds_left = F64(second) + 0.025 - world.time() / 20.0
@@ -12,16 +12,16 @@ fn watch(edit world: World, second: Int, chosen: Pace, frames: [F64], held: [Sho
 }
 
 // What the viewer does at some second. `hold` ends there, and began with the deed before it.
-type Deed = shower(Shower) | gust(Shower) | hold(Shower)
+type Deed = shower(Patch) | gust(Patch) | hold(Patch)
 
 fn first_year(deeds: [(Int, Deed)], pace: Pace, frames: [F64]) -> World {
   var world = World()
   for (second, deed) in deeds {
-    held: List<Shower> = if deed is :hold(shower) { [shower] } else { [] }
+    held: List<Patch> = if deed is :hold(shower) { [shower] } else { [] }
     watch(edit world, second, pace, frames, held: held)
     match deed {
-      :shower(shower) => world.call_shower(shower.at, shower.radius)
-      :gust(gust) => world.send_gust(gust.at, gust.radius)
+      :shower(shower) => world.call_shower(shower)
+      :gust(gust) => world.send_gust(gust)
       :hold(_) => {}
     }
   }
@@ -50,10 +50,10 @@ test "every pace and every length of frame gives the same mosaic, showers and al
   // Taps on a shore and on the finished mosaic, and then a held shower.
   var deeds = List<(Int, Deed)>()
   for (start, at) in [(390, vec2(40, 12)), (520, vec2(20, 30))] {
-    for second in start..start + 4 { deeds.push((second, :shower(Shower { at, radius: 3 }))) }
+    for second in start..start + 4 { deeds.push((second, :shower(Patch { at, radius: 3 }))) }
   }
 
-  deeds.push((527, :hold(Shower { at: vec2(60, 20), radius: 3 })))
+  deeds.push((527, :hold(Patch { at: vec2(60, 20), radius: 3 })))
   expect the_one_mosaic(deeds).count(pan => pan.dried_at is some(10_400..=12_000)) > 20
 }
 
@@ -62,12 +62,12 @@ test "the same showers and gusts give the same mosaic at every pace and length o
 
   // Gusts on a shore, on a shower that's still falling, and on the edge of a deep puddle.
   pans = the_one_mosaic([
-    (390, :shower(Shower { at: vec2(40, 12), radius: 6 })),
-    (393, :gust(Shower { at: vec2(42, 12), radius: 6 })),
-    (510, :shower(Shower { at: vec2(20, 30), radius: 6 })),
-    (511, :gust(Shower { at: vec2(22, 30), radius: 6 })),
-    (527, :hold(Shower { at: vec2(60, 20), radius: 3 })),
-    (527, :gust(Shower { at: vec2(62, 20), radius: 3 })),
+    (390, :shower(Patch { at: vec2(40, 12), radius: 6 })),
+    (393, :gust(Patch { at: vec2(42, 12), radius: 6 })),
+    (510, :shower(Patch { at: vec2(20, 30), radius: 6 })),
+    (511, :gust(Patch { at: vec2(22, 30), radius: 6 })),
+    (527, :hold(Patch { at: vec2(60, 20), radius: 3 })),
+    (527, :gust(Patch { at: vec2(62, 20), radius: 3 })),
   ])
 
   for second in [393, 511, 527] { expect pans.count(pan => pan.dried_at == second * 20) > 5 }

@@ -91,7 +91,7 @@ test "once the view has moved, a finer shower lands under the pointer, or for R 
   (tapped, middle) = (visit.corner + vec2(9, 8), visit.corner + vec2(20, 12))
   visit.tap(tapped)
   visit.tab.press("r")
-  visit.twin.call_shower(middle, visit.shower_radius())
+  visit.twin.call_shower(visit.patch_at(middle))
   visit.wait_until(520, draws: false)
 
   // With the whole flat in view, a shower reaches 3.36 steps.

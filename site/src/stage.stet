@@ -1,12 +1,11 @@
 // The page's state: the world, and how the viewer is watching it.
-import vectors { Vec2 }
 import extra/gestures { Motion }
 import ./album { Entry }
 import ./calendar
-import ./camera { Camera }
+import ./camera { Camera, Point }
 import ./pace { Pace }
 import ./shelf
-import ./world { Shower, World }
+import ./world { World }
 
 pub var world = World()
 pub var pace = Pace.natural
@@ -36,13 +35,13 @@ pub fn show_flat() {
 }
 
 // `held` has the points of the window on which the viewer is holding showers.
-pub fn advance(seconds: F64, held: [Vec2<F64>]) {
+pub fn advance(seconds: F64, held: [Point]) {
   claim if old @pace == :paused { @pace == :paused and identical(@world, old @world) }
   claim before World.advance(_, _) { last shows_flat returned true }
-  claim before World.call_shower(_, _, _) { last shows_flat returned true }
+  claim before World.call_shower(_, _) { last shows_flat returned true }
 
   if not shows_flat() { return }
-  showers = held.map(at => shower_under(at.x, at.y))
+  showers = held.map(point => @camera.patch_under(point))
   year = calendar.year(@world.flat.now)
   @pace.run(edit @world, seconds, held: showers)
   if calendar.year(@world.flat.now) > year {
@@ -67,30 +66,23 @@ pub fn resize(width: F64, height: F64) { @camera.resize(width, height) }
 
 pub fn look(motion: Motion) { @camera.follow(motion) }
 
-// A shower looks the same size however near the view is, so zooming in gives a finer brush.
-fn shower_under(x: F64, y: F64) -> Shower {
-  Shower { at: @camera.place_under(x, y), radius: @camera.view().size.length() * 0.036 }
-}
-
 // Calls a shower onto this point of the window. Rain can't fall while time is stopped.
-pub fn call_shower(x: F64, y: F64) {
+pub fn call_shower(point: Point) {
   claim @pace == old @pace
   claim if @pace == :paused { identical(@world, old @world) }
-  claim before World.call_shower(_, _, _) { last shows_flat returned true }
+  claim before World.call_shower(_, _) { last shows_flat returned true }
 
   if not shows_flat() or @pace == :paused { return }
-  shower = shower_under(x, y)
-  @world.call_shower(shower.at, shower.radius)
+  @world.call_shower(@camera.patch_under(point))
   @has_called_shower = true
 }
 
 // Sends a gust at this point of the window. Its reach is a shower's, and it needs no time to pass.
-pub fn send_gust(x: F64, y: F64) {
+pub fn send_gust(point: Point) {
   claim @pace == old @pace
   claim World.call_shower never called
-  claim before World.send_gust(_, _, _) { last shows_flat returned true }
+  claim before World.send_gust(_, _) { last shows_flat returned true }
 
   if not shows_flat() { return }
-  reach = shower_under(x, y)
-  @world.send_gust(reach.at, reach.radius)
+  @world.send_gust(@camera.patch_under(point))
 }

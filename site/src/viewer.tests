@@ -21,7 +21,7 @@ data Viewer {
   holds_button: Bool = false,
 }
 
-fn Viewer.rain_at(edit self, at: Vec2) { @visit.twin.call_shower(at, @visit.shower_radius()) }
+fn Viewer.rain_at(edit self, at: Vec2) { @visit.twin.call_shower(@visit.patch_at(at)) }
 
 fn Viewer.begin_shower(edit self, at: Vec2) {
   if @pace == :paused { @pace = :natural }
@@ -70,7 +70,7 @@ fn Viewer.act(edit self, step: Step, edit dice: random.Rng) {
     }
     :gust => {
       tab.press("g")
-      @visit.twin.send_gust(@ring else @mouse, @visit.shower_radius())
+      @visit.twin.send_gust(@visit.patch_at(@ring else @mouse))
     }
     :pause => {
       tab.press("p")

@@ -6,6 +6,7 @@ import ./crust
 import ./lattice { PolygonId }
 import ./pace { Pace }
 import ./pan { Pan }
+import ./patch { Patch }
 import ./world { World }
 
 // `twin` is a world that's kept in step with the page's, and says where to look. A test that moves
@@ -137,7 +138,7 @@ pub fn Visit.tap(edit self, at: Vec2) {
   @point_at(at)
   @tab.pointer_down()
   @tab.pointer_up()
-  @twin.call_shower(at, @shower_radius())
+  @twin.call_shower(@patch_at(at))
 }
 
 // Drags the mouse in one move. The twin gets none of the rain that this may call.
@@ -148,7 +149,10 @@ pub fn Visit.drag(self, from: Vec2, to: Vec2) {
   @tab.pointer_up()
 }
 
-pub fn Visit.shower_radius(self) -> F32 { crust.size.length() * 0.036 / @zoom }
+// What a shower or a gust at this place should cover, as the view now is.
+pub fn Visit.patch_at(self, at: Vec2) -> Patch {
+  Patch { at, radius: crust.size.length() * 0.036 / @zoom }
+}
 
 // How many pixels differ sharply from the one before, in a row six polygons long.
 pub fn Visit.rough_pixels(self, start: Vec2) -> Int {

@@ -5,6 +5,7 @@ import ./calendar { Tick, ticks_per_second }
 import ./crust
 import ./flat { Flat, is_blown_dry, keeps_its_moment }
 import ./lattice { PolygonId, polygon_count }
+import ./patch { Patch }
 
 // How much one drop of a shower deepens its polygon.
 const drop_depth = 100
@@ -28,21 +29,21 @@ pub spec fn Weather.has_shower(self) -> Bool {
 
 pub spec fn Weather.has_shower_on(self, id: PolygonId) -> Bool { @drops_due[id] > 0 }
 
-// Whether a shower or a gust at this place reaches a polygon.
-pub spec fn reaches(at: Vec2, radius: F32, sites: [Vec2], id: PolygonId) -> Bool {
-  outwardness(sites[id], sites[crust.polygon_at(sites, at)], radius) < 1
+// Whether a shower or a gust on this patch reaches a polygon.
+pub spec fn reaches(patch: Patch, sites: [Vec2], id: PolygonId) -> Bool {
+  outwardness(sites[id], sites[crust.polygon_at(sites, patch.at)], patch.radius) < 1
 }
 
 // A shower is heaviest in the middle, so its pool dries from the rim inward, in rings of its own.
 // The polygon that's pointed at gets the most, however small the radius.
-pub fn Weather.call_shower(edit self, at: Vec2, radius: F32, sites: [Vec2]) {
+pub fn Weather.call_shower(edit self, patch: Patch, sites: [Vec2]) {
   claim every id in 0..polygon_count {
-    @has_shower_on(id) == (old @has_shower_on(id) or reaches(at, radius, sites, id))
+    @has_shower_on(id) == (old @has_shower_on(id) or reaches(patch, sites, id))
   }
 
-  middle = sites[crust.polygon_at(sites, at)]
+  middle = sites[crust.polygon_at(sites, patch.at)]
   for id, edit due in @drops_due {
-    outward = outwardness(sites[id], middle, radius)
+    outward = outwardness(sites[id], middle, patch.radius)
     if outward < 1 { due = max(due, drops_at(outward)) }
   }
 }
@@ -54,19 +55,19 @@ fn drops_at(outward: F32) -> Size {
 }
 
 // A gust dries the polygons that such a shower would fall on, and blows away their drops.
-pub fn Weather.send_gust(edit self, edit flat: Flat, at: Vec2, radius: F32, sites: [Vec2]) {
+pub fn Weather.send_gust(edit self, edit flat: Flat, patch: Patch, sites: [Vec2]) {
   claim flat.now == old flat.now and flat.crest == old flat.crest
   claim every id, pan in old flat.pans {
-    if reaches(at, radius, sites, id) {
+    if reaches(patch, sites, id) {
       is_blown_dry(pan, flat.pans[id], flat.now) and @drops_due[id] == 0
     } else {
       flat.pans[id] == pan and @drops_due[id] == (old @drops_due)[id]
     }
   }
 
-  middle = sites[crust.polygon_at(sites, at)]
+  middle = sites[crust.polygon_at(sites, patch.at)]
   for id in 0..polygon_count {
-    if outwardness(sites[id], middle, radius) < 1 {
+    if outwardness(sites[id], middle, patch.radius) < 1 {
       @drops_due[id] = 0
       flat.blow_dry(id)
     }

@@ -7,9 +7,8 @@ import ./flock { Flock, Pools }
 import ./lattice { polygon_count }
 import ./leaf { Leaf, Occasion }
 import ./pan { Pan }
+import ./patch { Patch }
 import ./weather { Weather, reaches }
-
-pub data Shower { at: Vec2, radius: F32 }
 
 // `last_year` is the flat as it was when this year began, which may be partway through a frame.
 // `spare` is the part of a tick that has passed since the flat's last one.
@@ -48,19 +47,19 @@ pub fn World.leaf(self, occasion: Occasion) -> Leaf {
   Leaf.of(@flat, occasion)
 }
 
-pub fn World.call_shower(edit self, at: Vec2, radius: F32) {
+pub fn World.call_shower(edit self, patch: Patch) {
   // Its drops fall only as time passes.
   claim identical(@flat, old @flat) and identical(@crust, old @crust)
   claim if old @strands_no_bird() { @strands_no_bird() }
 
-  @weather.call_shower(at, radius, @crust.sites)
-  @flock.startle(at, radius, Pools(@crust, @flat))
+  @weather.call_shower(patch, @crust.sites)
+  @flock.startle(patch, Pools(@crust, @flat))
 }
 
-pub fn World.send_gust(edit self, at: Vec2, radius: F32) {
+pub fn World.send_gust(edit self, patch: Patch) {
   claim @flat.now == old @flat.now and identical(@crust, old @crust)
   claim every id, pan in old @flat.pans {
-    if reaches(at, radius, @crust.sites, id) {
+    if reaches(patch, @crust.sites, id) {
       is_blown_dry(pan, @flat.pans[id], @flat.now)
     } else {
       @flat.pans[id] == pan
@@ -70,7 +69,7 @@ pub fn World.send_gust(edit self, at: Vec2, radius: F32) {
   // Drops are still to fall only beyond its reach.
   claim every id in 0..polygon_count {
     @weather.has_shower_on(id)
-      == (old @weather.has_shower_on(id) and not reaches(at, radius, @crust.sites, id))
+      == (old @weather.has_shower_on(id) and not reaches(patch, @crust.sites, id))
   }
 
   // It adds no water, spoils no tile, and strands no bird.
@@ -79,13 +78,13 @@ pub fn World.send_gust(edit self, at: Vec2, radius: F32) {
   claim if old @strands_no_bird() { @strands_no_bird() }
   claim if old @is_untouched() { @is_untouched() }
 
-  @weather.send_gust(edit @flat, at, radius, @crust.sites)
+  @weather.send_gust(edit @flat, patch, @crust.sites)
 }
 
 // The water moves in whole ticks. The birds move at every frame, but by no more than a tick at
 // once. A shower that's `held` is called on both sides of every tick, however many a frame has, and
 // at no other time. So it goes on after a gust or a new aim, but only once time does.
-pub fn World.advance(edit self, seconds: F64, held: [Shower] = []) {
+pub fn World.advance(edit self, seconds: F64, held: [Patch] = []) {
   claim @flat.now >= old @flat.now
   claim if not seconds > 0.0 { identical(self, old self) }
   claim keeps_its_tiles(old self, self)
@@ -122,18 +121,18 @@ pub fn World.advance(edit self, seconds: F64, held: [Shower] = []) {
   }
 }
 
-fn World.call_showers(edit self, showers: [Shower]) {
+fn World.call_showers(edit self, showers: [Patch]) {
   claim identical(self, World { ..old self, weather: @weather, flock: @flock })
   claim every shower in showers { @is_raining(shower) }
   claim if showers.is_empty() { identical(self, old self) }
   claim if old @strands_no_bird() { @strands_no_bird() }
 
-  for shower in showers { @call_shower(shower.at, shower.radius) }
+  for shower in showers { @call_shower(shower) }
 }
 
-spec fn World.is_raining(self, shower: Shower) -> Bool {
+spec fn World.is_raining(self, shower: Patch) -> Bool {
   every id in 0..polygon_count {
-    not reaches(shower.at, shower.radius, @crust.sites, id) or @weather.has_shower_on(id)
+    not reaches(shower, @crust.sites, id) or @weather.has_shower_on(id)
   }
 }
 

@@ -8,7 +8,7 @@ test "a shower wets the spot, runs toward the hollow, and leaves new moments onl
   world.advance(500.0)
   (before, spot) = (copy world.flat.pans, vec2(40, 10))
   for _ in 0..40 {
-    world.call_shower(spot, 3)
+    world.call_shower(Patch { at: spot, radius: 3 })
     world.advance(0.1)
   }
 
@@ -59,7 +59,7 @@ test "a shower puts up only the flamingos under it, and they land again" {
   var world = World()
   world.advance(150.0)
   spot = world.flock.birds[0].at
-  world.call_shower(spot, 3)
+  world.call_shower(Patch { at: spot, radius: 3 })
   for bird in world.flock.birds {
     expect (bird.errand is :wading) == ((bird.at - spot).length() > 5)
   }
@@ -74,10 +74,8 @@ test "however the viewer rains, the water settles again, and no flamingo is left
   world.advance(each(0.0, 60.0, 205.0, 400.0, 590.0))
   for k in 0..60 {
     // Some of these are beyond the edges, where a drag can go.
-    world.call_shower(
-      (vec2(random(2 * k), random(2 * k + 1)) * 1.4 - 0.2) * crust.size,
-      F32(k % 6) + 0.1,
-    )
+    at = (vec2(random(2 * k), random(2 * k + 1)) * 1.4 - 0.2) * crust.size
+    world.call_shower(Patch { at, radius: F32(k % 6) + 0.1 })
     world.advance(0.31)
     expect world.flock.birds.all(
       bird => bird.errand is not :wading or world.pan_at(bird.at).is_wet()
@@ -94,14 +92,14 @@ test "a gust leaves the season's water, and its flamingos, as they were" {
   var world = World()
   world.advance(each(60.0, 214.95, 403.0))
   (before, spot) = (copy world, world.flock.birds[0].at)
-  world.send_gust(spot, 3.4)
+  world.send_gust(Patch { at: spot, radius: 3.4 })
   expect world.flat == before.flat and world.flock == before.flock
 
-  world.call_shower(spot, 3.4)
+  world.call_shower(Patch { at: spot, radius: 3.4 })
   world.advance(1.0)
   level = water_table(world.flat.now)
   expect world.pan_at(spot).surface > level
-  world.send_gust(spot, 3.4)
+  world.send_gust(Patch { at: spot, radius: 3.4 })
   expect world.pan_at(spot).surface == level and world.pan_at(spot).is_wet()
 }
 
@@ -110,18 +108,18 @@ test "later rain or runoff wets a gust's tile again" {
   var world = World()
   world.advance(500.0)
   spot = vec2(40, 10)
-  world.advance(4.0, held: [Shower { at: spot, radius: 3 }])
+  world.advance(4.0, held: [Patch { at: spot, radius: 3 }])
 
   // So fine a gust leaves a hole among polygons that are over their ridges.
-  world.send_gust(spot, 0.01)
+  world.send_gust(Patch { at: spot, radius: 0.01 })
   expect world.pan_at(spot).moment_kept() == 504 * 20
   world.advance(0.05)
   expect world.pan_at(spot).is_wet()
 
-  world.send_gust(spot, 30)
+  world.send_gust(Patch { at: spot, radius: 30 })
   world.advance(10.0)
   expect world.pan_at(spot).moment_kept() == 504 * 20 + 1
-  world.call_shower(spot, 3)
+  world.call_shower(Patch { at: spot, radius: 3 })
   world.advance(2.0)
   expect world.pan_at(spot).is_wet()
 }
@@ -167,7 +165,7 @@ test "any place is in the same polygon for the picture, the world and the finest
     expect start.pan_at(at) == start.flat.pans[drawn]
 
     var world = copy start
-    world.call_shower(at, 0.01)
+    world.call_shower(Patch { at, radius: 0.01 })
     while world.flat.is_settled() and world.flat.now < start.flat.now + 59 { world.advance(0.05) }
     expect world.flat.pans[drawn].is_wet()
   }
