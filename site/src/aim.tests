@@ -1,5 +1,5 @@
 // What the mouse, a finger's tap and the ring point at.
-import shading { Vec2, round, vec2 }
+import shading { round, vec2 }
 import test_tabs { css }
 import ./camera { move_view }
 import ./crust
@@ -73,9 +73,8 @@ test "a ring shows where the keys aim, stays in the window, and goes when the mo
   expect tab.count(css(".ring")) == 0
   for _ in 0..25 { tab.press("shift+right") }
   for _ in 0..5 { tab.press("shift+up") }
-  ring = tab.bounding_box(css(".ring"))
-  expect ((ring.x + ring.width / 2.0).round(), (ring.y + ring.height / 2.0).round())
-    == (640.0, 144.0)
+  box = tab.bounding_box(css(".ring"))
+  expect ((box.x + box.width / 2.0).round(), (box.y + box.height / 2.0).round()) == (640.0, 144.0)
 
   tab.press("shift+r")
   expect not visit.shows_greeting()

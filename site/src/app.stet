@@ -5,6 +5,7 @@ import graphics
 import widgets/dialog { ConfirmDialog }
 import widgets/toasts { ToastList }
 import widgets/tooltips { Tooltips }
+import ./aim
 import ./browsing
 import ./captions { Captions, LeafCaption }
 import ./controls { AlbumControls, Controls }
@@ -97,7 +98,7 @@ view Page() {
       role="img"
       aria-label={if stage.opened is none { flat_label } else { leaf_label }}
       on.mount={@screen = element}
-      on.pointerenter={hand.track_mouse(event)}
+      on.pointerenter={aim.enter(event)}
       on.pointerdown={
         measure()
         hand.press(event)
@@ -111,7 +112,7 @@ view Page() {
         hand.lift(event)
       }
       on.pointercancel={hand.cancel(event)}
-      on.pointerleave={hand.leave(event)}
+      on.pointerleave={aim.leave(event)}
       on.wheel.prevent={
         measure()
         hand.turn_wheel(event)
@@ -121,7 +122,7 @@ view Page() {
     if @has_gpu == false {
       <p class="notice">"This page needs WebGPU."</p>
     } else {
-      if hand.ring is some(shares) {
+      if aim.ring is some(shares) {
         <div class="ring" style.left="{shares.x * 100.0}%" style.top="{shares.y * 100.0}%"></div>
       }
       if stage.opened is some(entry) {

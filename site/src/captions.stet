@@ -1,8 +1,8 @@
 // The few words that lie over the picture: a greeting, a hint, and the moment that a tile holds.
-import ./calendar { Tick, ticks_per_second }
+import ./aim
 import ./browsing
+import ./calendar { Tick, ticks_per_second }
 import ./crust
-import ./hand
 import ./hint
 import ./leaf { Leaf }
 import ./stage
@@ -11,7 +11,7 @@ const greeting_ticks = 20 * ticks_per_second
 
 pub view Captions() {
   live now = stage.world.flat.now
-  live kept = hand.pointed_at.map(at => stage.world.pan_at(at).moment_kept()) else none
+  live kept = aim.of_caption.map(at => stage.world.pan_at(at).moment_kept()) else none
 
   if @now < greeting_ticks and not stage.has_called_shower {
     <header class="notice">
@@ -26,7 +26,7 @@ pub view Captions() {
 }
 
 pub view LeafCaption(leaf: Leaf) {
-  at = hand.pointed_at else return
+  at = aim.of_caption else return
 
   match leaf.tiles[crust.polygon_at(browsing.sites, at)] {
     :white => {}

@@ -3,6 +3,7 @@
 import vectors { Vec2, vec2 }
 import extra/gestures
 import widgets/shortcuts { Command }
+import ./aim
 import ./browsing
 import ./pace { Pace }
 import ./stage
@@ -28,11 +29,6 @@ const album_commands: List<Command<Wish>> = [
 // A held finger waits this long before it rains, in case it's the first of a pinch.
 const pinch_seconds = 0.2
 
-// At the closest zoom, this share of the window is about a third of a polygon.
-const ring_step = 0.025
-
-const middle: Vec2<F64> = vec2(0.5, 0.5)
-
 // A pointer that's calling rain. It's now `at` one point of the window, and has rained as far as
 // `from`.
 data Brush {
@@ -50,29 +46,6 @@ var brush: Brush? = none
 // The key that's holding a shower.
 var shower_key: Text? = none
 
-// Where the mouse is, while it's over the picture, or has been dragged out of the window.
-var mouse: Vec2<F64>? = none
-
-// The same, but only once it has moved, and until a finger lifts. This is where a tile is dated.
-var hovering: Vec2<F64>? = none
-
-// The ring that the keys aim with, in shares of the window. Using a pointer puts it away.
-pub var ring: Vec2<F64>? = none
-
-// The place that a finger has tapped on a leaf, until the next press or the mouse's next move.
-var tapped: Vec2<F32>? = none
-
-// The place that the ring, a tap or the mouse points at.
-pub live pointed_at = if @ring is some(shares) {
-  some(place_under(in_window(shares)))
-} else if @tapped is some(place) {
-  some(place)
-} else {
-  @hovering.map(place_under)
-}
-
-fn place_under(at: Vec2<F64>) -> Vec2<F32> { stage.camera.place_under(at) }
-
 // A button or a key that's let go in another tab or window may never be reported.
 task let_go_on_leaving {
   loop {
@@ -84,7 +57,7 @@ task let_go_on_leaving {
 // Nothing that was begun on the flat goes on in the album, or the other way round.
 pub fn start_over() {
   let_go()
-  @tapped = none
+  aim.forget_tap()
 }
 
 fn let_go() {
@@ -95,33 +68,21 @@ fn let_go() {
 
 pub fn press(event: PointerEvent) {
   @pointers.press(event)
-  @ring = none
-  @tapped = none
+  aim.press()
   @brush = none
   if stage.shows_flat() and @pointers.count() == 1 and event.button == 0 and not event.shift {
-    at = vec2(event.x, event.y)
+    at = aim.point_of(event)
     @brush = Brush { from: at, at, seconds_to_wait: pinch_seconds, choices_at_press: stage.choices }
     if not event.touch { rain_along_brush() }
   }
 }
 
-pub fn track_mouse(event: PointerEvent) {
-  if not event.touch { @mouse = vec2(event.x, event.y) }
-}
-
 pub fn move(event: PointerEvent) {
-  track_mouse(event)
-  @ring = none
-  if not event.touch { (@hovering, @tapped) = (some(vec2(event.x, event.y)), none) }
+  aim.move(event)
   motion = @pointers.move(event) else return
   held = @brush else return stage.look(motion)
-  @brush = Brush { ..held, at: vec2(event.x, event.y) }
+  @brush = Brush { ..held, at: aim.point_of(event) }
   if held.is_raining { rain_along_brush() }
-}
-
-pub fn leave(event: PointerEvent) {
-  if not event.touch { @mouse = none }
-  @hovering = none
 }
 
 // The page calls this at each frame.
@@ -135,30 +96,13 @@ pub fn hold(seconds: F64) {
 pub fn held_showers() -> List<Vec2<F64>> {
   var points = List<Vec2<F64>>()
   if @brush is some(held) and held.is_raining { points.push(held.at) }
-  if @shower_key is not none { points.push(in_window(@ring else middle)) }
+  if @shower_key is not none { points.push(aim.of_key_shower()) }
   points
-}
-
-fn gust_aim() -> Vec2<F64> {
-  if @ring is some(shares) { return in_window(shares) }
-  (width, height) = (stage.camera.width, stage.camera.height)
-  if @mouse is some(at) and 0.0 <= at.x < width and 0.0 <= at.y < height {
-    at
-  } else {
-    in_window(middle)
-  }
-}
-
-fn in_window(shares: Vec2<F64>) -> Vec2<F64> {
-  shares * vec2(stage.camera.width, stage.camera.height)
 }
 
 pub fn lift(event: PointerEvent) {
   is_tap = @pointers.lift(event)
-  if is_tap and event.touch and not stage.shows_flat() {
-    @tapped = place_under(vec2(event.x, event.y))
-  }
-
+  if is_tap and event.touch and not stage.shows_flat() { aim.tap(aim.point_of(event)) }
   rain_along_brush()
   @brush = none
 }
@@ -194,10 +138,7 @@ table arrow(key: Str) -> Vec2<F64>? {
 }
 
 pub fn press_key(event: KeyEvent) {
-  if event.shift and arrow(event.key) is some(way) {
-    @ring = ((@ring else middle) + way * ring_step).map(share => share.clamp(0.0, 1.0))
-    return
-  }
+  if event.shift and arrow(event.key) is some(way) { return aim.move_ring(way) }
 
   (width, height) = (stage.camera.width, stage.camera.height)
 
@@ -214,13 +155,9 @@ pub fn press_key(event: KeyEvent) {
     some(:shower) => if not event.repeat {
       @shower_key = which_key(event)
       stage.start_time(stage.choices)
-      at = in_window(@ring else middle)
-      stage.call_shower(at)
+      stage.call_shower(aim.of_key_shower())
     }
-    some(:gust) => if not event.repeat {
-      at = gust_aim()
-      stage.send_gust(at)
-    }
+    some(:gust) => if not event.repeat { stage.send_gust(aim.of_gust()) }
     some(:keep) => if not event.repeat { stage.keep() }
     some(:open_album) => if not event.repeat { browsing.open() }
     some(:turn(leaves)) => browsing.turn(leaves)
