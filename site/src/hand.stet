@@ -31,13 +31,7 @@ const pinch_seconds = 0.2
 
 // A pointer that's calling rain. It's now `at` one point of the window, and has rained as far as
 // `from`.
-data Brush {
-  from: Vec2<F64>,
-  at: Vec2<F64>,
-  seconds_to_wait: F64,
-  choices_at_press: Int,
-  is_raining: Bool = false,
-}
+data Brush { from: Vec2<F64>, at: Vec2<F64>, seconds_to_wait: F64, is_raining: Bool = false }
 
 var listener = shortcuts.Listener()
 var pointers = gestures.Pointers()
@@ -72,7 +66,8 @@ pub fn press(event: PointerEvent) {
   @brush = none
   if stage.shows_flat() and @pointers.count() == 1 and event.button == 0 and not event.shift {
     at = aim.point_of(event)
-    @brush = Brush { from: at, at, seconds_to_wait: pinch_seconds, choices_at_press: stage.choices }
+    @brush = Brush { from: at, at, seconds_to_wait: pinch_seconds }
+    stage.note_press()
     if not event.touch { rain_along_brush() }
   }
 }
@@ -117,7 +112,7 @@ pub fn cancel(event: PointerEvent) {
 fn rain_along_brush() {
   held = @brush else return
   if held.is_raining and held.at == held.from { return }
-  if not held.is_raining { stage.start_time(held.choices_at_press) }
+  if not held.is_raining { stage.end_pause_older_than_press() }
   steps = ((held.at - held.from).length() / 15.0).ceil().to_int_clamped(1, 300)
   for step in 1..=steps {
     at = held.from.mix(held.at, F64(step) / F64(steps))
@@ -154,7 +149,7 @@ pub fn press_key(event: KeyEvent) {
     some(:pace(pace)) => if not event.repeat { stage.toggle(pace) }
     some(:shower) => if not event.repeat {
       @shower_key = which_key(event)
-      stage.start_time(stage.choices)
+      stage.end_pause()
       stage.call_shower(aim.of_key_shower())
     }
     some(:gust) => if not event.repeat { stage.send_gust(aim.of_gust()) }

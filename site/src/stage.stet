@@ -12,9 +12,6 @@ pub var pace = Pace.natural
 pub var camera = Camera()
 pub var has_called_shower = false
 
-// How many times the viewer has chosen a pace.
-pub var choices = 0
-
 // The leaf that's shown in place of the flat, and the flat's own view, which waits meanwhile.
 pub var opened: Entry? = none
 var flat_camera = Camera()
@@ -51,15 +48,24 @@ pub fn advance(seconds: F64, held: [Point]) {
 
 pub fn keep() { shelf.add(@world.leaf(:keep)) }
 
+// Pause holds until the viewer chooses a pace, or a new press calls a shower. R ends it at once. A
+// pointer's press may have to wait before it rains, and a pace that's chosen meanwhile outranks it.
+var is_press_newer_than_pace = false
+
 // Choosing the pace that's already on goes back to the natural one.
 pub fn toggle(chosen: Pace) {
   @pace = if @pace == chosen { :natural } else { chosen }
-  @choices += 1
+  @is_press_newer_than_pace = false
 }
 
-// A press that calls a shower ends a pause, unless that was chosen after the press.
-pub fn start_time(choices_at_press: Int) {
-  if @pace == :paused and choices_at_press == @choices { @pace = :natural }
+pub fn end_pause() {
+  if @pace == :paused { @pace = :natural }
+}
+
+pub fn note_press() { @is_press_newer_than_pace = true }
+
+pub fn end_pause_older_than_press() {
+  if @is_press_newer_than_pace { end_pause() }
 }
 
 pub fn resize(width: F64, height: F64) { @camera.resize(width, height) }
