@@ -10,8 +10,10 @@ import ./browsing
 import ./captions { Captions, LeafCaption }
 import ./controls { AlbumControls, Controls }
 import ./grain
-import ./hand
+import ./holding
+import ./keyboard
 import ./picture
+import ./pointer
 import ./shelf
 import ./stage
 import ./vault
@@ -75,8 +77,8 @@ task play {
     last_frame = now
     graphics.resize_to_display(canvas)
     measure()
-    hand.hold(seconds)
-    stage.advance(seconds, hand.held_showers())
+    pointer.count_down_wait(seconds)
+    stage.advance(seconds, holding.showers())
     if stage.opened is some(entry) {
       picture.draw_leaf(canvas, entry.leaf, browsing.sites, stage.camera.view(), noise)
     } else {
@@ -90,9 +92,9 @@ view Page() {
     class="dark"
     on.keydown={
       measure()
-      hand.press_key(event)
+      keyboard.press(event)
     }
-    on.keyup={hand.lift_key(event)}
+    on.keyup={keyboard.lift(event)}
   >
     <canvas
       role="img"
@@ -101,21 +103,21 @@ view Page() {
       on.pointerenter={aim.enter(event)}
       on.pointerdown={
         measure()
-        hand.press(event)
+        pointer.press(event)
       }
       on.pointermove={
         measure()
-        hand.move(event)
+        pointer.move(event)
       }
       on.pointerup={
         measure()
-        hand.lift(event)
+        pointer.lift(event)
       }
-      on.pointercancel={hand.cancel(event)}
+      on.pointercancel={pointer.cancel(event)}
       on.pointerleave={aim.leave(event)}
       on.wheel.prevent={
         measure()
-        hand.turn_wheel(event)
+        pointer.turn_wheel(event)
       }
       on.contextmenu={event.prevent_default()}
     ></canvas>

@@ -1,7 +1,7 @@
 // Opening the album, turning and removing its leaves, and going back to the flat.
 import browser
 import widgets/dialog
-import ./hand
+import ./holding
 import ./shelf
 import ./stage
 
@@ -17,7 +17,7 @@ pub action open() {
   shelf.look_for_left_out()
   await until not shelf.is_busy  // A leaf may be on its way in.
   newest = shelf.album.entries.last() else return shelf.say("Nothing is kept yet.")
-  hand.start_over()
+  holding.start_over()
   stage.show_leaf(newest)
 }
 
@@ -27,7 +27,7 @@ pub fn turn(leaves: Int) {
 
 pub fn close() {
   if stage.shows_flat() { return }
-  hand.start_over()
+  holding.start_over()
   stage.show_flat()
 }
 
