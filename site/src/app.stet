@@ -39,7 +39,7 @@ claim never uses World.call_shower except [stage.advance, stage.call_shower]
 claim never uses World.send_gust except [stage.send_gust]
 
 // A stored leaf is erased only to make room, or once the viewer has agreed to remove one.
-claim never uses vault.erase except [shelf.make_room, shelf.discard]
+claim never uses vault.erase except [shelf.erase_displaced, shelf.discard]
 claim before shelf.discard(_) { dialog.confirm returned true }
 
 // The browser may never answer a read, so only one function reads files, and it has a time limit.

@@ -2,6 +2,7 @@
 import browser
 import widgets/dialog
 import ./holding
+import ./messages { say }
 import ./shelf
 import ./stage
 
@@ -16,7 +17,7 @@ pub action open() {
 
   shelf.look_for_left_out()
   await until not shelf.is_busy  // A leaf may be on its way in.
-  newest = shelf.album.entries.last() else return shelf.say("Nothing is kept yet.")
+  newest = shelf.album.entries.last() else return say("Nothing is kept yet.")
   holding.start_over()
   stage.show_leaf(newest)
 }

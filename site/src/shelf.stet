@@ -1,9 +1,9 @@
 // The page's album, which is kept in step with the leaves that the browser has stored.
 import page
 import storage
-import widgets/toasts
 import ./album { Album, Entry }
 import ./leaf { Leaf }
+import ./messages { say }
 import ./vault
 
 pub var album = Album()
@@ -42,23 +42,6 @@ pub fn look_for_left_out() {
   if vault.has_left_out { refresh() }
 }
 
-pub action add(leaf: Leaf) {
-  queue if running
-
-  await vault.alone(() => {
-    answer = await offer(leaf)
-    if leaf.occasion == :keep { say(answer.words) }
-  })
-}
-
-pub action remove(id: Text) {
-  queue if running
-
-  await vault.alone(() => await discard(id))
-}
-
-pub fn say(words: Str) { toasts.show(words, duration: 3s) }
-
 // Every change begins with this, since another tab's news may still be on its way. It returns the
 // stored leaves, or none if the browser refuses to be read.
 fn catch_up() -> List<Entry>? {
@@ -66,6 +49,17 @@ fn catch_up() -> List<Entry>? {
   @album.take_in(@stored, found)
   @stored = found
   found
+}
+
+// A leaf goes into the album first, and then into the vault. Keeps and years share this one queue,
+// so that they're added in order.
+pub action add(leaf: Leaf) {
+  queue if running
+
+  await vault.alone(() => match leaf.occasion {
+    :keep => say((await keep_by_hand(leaf)).words)
+    :years_end => await add_year(leaf)
+  })
 }
 
 // What Keep says.
@@ -76,48 +70,61 @@ table Answer | words: Str {
   full       | "The album is full."
 }
 
-fn offer(leaf: Leaf) -> Answer {
+fn keep_by_hand(leaf: Leaf) -> Answer {
+  proved require leaf.occasion == :keep
+
   // Keep calls a leaf safe only if it has just stored it as kept by hand, or found it so.
-  claim if leaf.occasion == :keep and result is :kept | :already {
-    any vault.store(entry) returned true { is_hand_copy(entry, leaf) }
+  claim if result is :kept | :already {
+    any vault.write(entry) returned true { is_hand_copy(entry, leaf) }
       or any vault.read_all() returned some(found) { found.any(entry => is_hand_copy(entry, leaf)) }
   }
 
   found = await catch_up()
-  match @album.offer(leaf, page.uuid(), Clock.now()) {
-    :added(entry) => if await make_safe(entry, found) { :kept } else { :for_now }
-    :already(_) if leaf.occasion != :keep => :already
-    :marked(entry) | :already(entry) => if await make_safe(entry, found) {
-      :already
-    } else {
-      :for_now
-    }
-    :full => :full
+  (entry, answer) = match @album.offer(leaf, page.uuid(), Clock.now()) {
+    :added(new) => (new, Answer.kept)
+    :marked(twin) | :already(twin) => (twin, Answer.already)
+    :full => return :full
   }
-}
 
-// Stores it unless it was just `found` there. Nothing is written to a store that couldn't be read.
-fn make_safe(entry: Entry, found: List<Entry>?) -> Bool {
-  found is some(entries) and (entries.has(entry) or await store(entry))
+  if await ensure_stored(entry, found) { answer } else { :for_now }
 }
 
 spec fn is_hand_copy(entry: Entry, leaf: Leaf) -> Bool {
   entry.is_kept_by_hand and entry.leaf.looks_like(leaf)
 }
 
-// A leaf that has made room is erased only once the new one is safe.
-fn store(entry: Entry) -> Bool {
-  if not await vault.store(entry) { return false }
+fn add_year(leaf: Leaf) {
+  found = await catch_up()
+  if @album.offer(leaf, page.uuid(), Clock.now()) is :added(entry) {
+    _ = await ensure_stored(entry, found)
+  }
+}
+
+// Returns whether the entry is in the vault now. `found` is what was just read there, and nothing
+// is written to a vault that couldn't be read.
+fn ensure_stored(entry: Entry, found: List<Entry>?) -> Bool {
+  entries = found else return false
+  if entries.has(entry) { return true }
+  if not await vault.write(entry) { return false }
   @stored.push(entry)
-  for gone in @album.displaced(@stored) { await make_room(gone) }
+
+  // A leaf that has made room is erased only now that the new one is safe.
+  for gone in @album.displaced(@stored) { await erase_displaced(gone) }
   true
 }
 
-// If this fails, it's tried again after the next leaf is stored.
-fn make_room(gone: Entry) {
+// This is a function of its own so that app.stet can claim that nothing else erases a leaf unasked.
+// If it fails, it's tried again after the next leaf is stored.
+fn erase_displaced(gone: Entry) {
   proved require not gone.is_kept_by_hand
 
   _ = await vault.erase(gone.id)
+}
+
+pub action remove(id: Text) {
+  queue if running
+
+  await vault.alone(() => await discard(id))
 }
 
 // It erases the leaf even if that can't be read just now, since it would come back otherwise.

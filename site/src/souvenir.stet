@@ -3,8 +3,8 @@ import browser
 import gpu
 import ./grain
 import ./leaf { Leaf }
+import ./messages { say }
 import ./picture
-import ./shelf
 
 // The picture has the flat's own shape.
 const width = 1920
@@ -14,7 +14,7 @@ const height = 1152
 pub action save(leaf: Leaf) {
   overlap if running
 
-  png = await png_of(leaf) else return shelf.say("The picture couldn't be saved.")
+  png = await png_of(leaf) else return say("The picture couldn't be saved.")
   Files.download(File([png], leaf.picture_name(), type: "image/png"))
 }
 

@@ -76,7 +76,7 @@ fn read_in_time(key: Str, file: File) -> Text? {
 }
 
 // These two return whether it was done.
-pub fn store(entry: Entry) -> Bool {
+pub fn write(entry: Entry) -> Bool {
   file = Files.from_bytes("leaf.json", "application/json", json.encode(entry))
   await Storage.set_file(prefix + entry.id, file)
 }
