@@ -15,8 +15,7 @@ pub live place = stage.opened.map(entry => shelf.album.place_of(entry)) else 0
 pub action open() {
   skip if running
 
-  shelf.look_for_left_out()
-  await until not shelf.is_busy  // A leaf may be on its way in.
+  await shelf.settle()
   newest = shelf.album.entries.last() else return say("Nothing is kept yet.")
   holding.start_over()
   stage.show_leaf(newest)

@@ -11,11 +11,12 @@ pub var album = Album()
 // What was stored when this tab last looked, and what it has stored since.
 var stored = List<Entry>()
 
-pub live is_busy = refresh.running or add.running or remove.running
+// The album is refreshed at another tab's news, on a return to this tab, and when a stuck leaf can
+// be read again. vault.stet tells how a leaf is left out and comes back.
 live other_tabs = storage.watch(vault.prefix, on.outside_change: refresh())
 
 // A tab that the browser has frozen in the background misses the other tabs' news.
-task read_on_showing {
+task refresh_on_showing {
   loop {
     if Window.is_visible() { refresh() }
     await Window.wait_for(["visibilitychange"])
@@ -23,7 +24,7 @@ task read_on_showing {
 }
 
 // Leaves that come back together share one refresh.
-task read_on_recovery {
+task refresh_on_recovery {
   run while vault.recoveries > 0
   restart on vault.recoveries
 
@@ -34,12 +35,14 @@ task read_on_recovery {
 action refresh() {
   queue if running
 
-  await vault.find_stuck()
+  await vault.note_stuck_files()
   await vault.alone(() => _ = await catch_up())
 }
 
-pub fn look_for_left_out() {
+// Gives any leaf that's left out another try, and waits for those that are on their way in or out.
+pub fn settle() {
   if vault.has_left_out { refresh() }
+  await until not (refresh.running or add.running or remove.running)
 }
 
 // Every change begins with this, since another tab's news may still be on its way. It returns the

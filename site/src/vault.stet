@@ -6,18 +6,6 @@ import ./album { Entry }
 
 pub const prefix = "album/"
 
-const read_limit = 2s
-const last_chance = 200ms
-
-// The keys of the files that weren't read in time. Nothing waits for one again until it has been.
-var stuck = Set<Text>()
-
-// How often a stuck file has been read after all.
-pub var recoveries = 0
-
-// Whether the last `read_all` left out a leaf, for any reason.
-pub var has_left_out = false
-
 // Does this while nothing else, in any tab, is using the stored leaves, so what it has read stays
 // true.
 pub fn alone(work: fn()) {
@@ -26,7 +14,36 @@ pub fn alone(work: fn()) {
   _ = await navigator.locks.request(prefix, _ => await work()) catch _ { await work() }
 }
 
-// It's none if the browser refuses. A leaf that can't be read is left out, and left where it is.
+// These two return whether it was done.
+pub fn write(entry: Entry) -> Bool {
+  file = Files.from_bytes("leaf.json", "application/json", json.encode(entry))
+  await Storage.set_file(prefix + entry.id, file)
+}
+
+pub fn erase(id: Str) -> Bool { await Storage.set_file(prefix + id, none) }
+
+// The rest of this file reads the leaves. One that can't be read is left out, but never erased, and
+// this is how it comes back.
+//
+// 1. `read_all` leaves out a file that's damaged, refused or slow, and notes that in
+//    `has_left_out`. Each Keep and each return to the tab reads again anyway, and that flag makes
+//    Album do so too.
+// 2. A file that has run past `read_limit` is also `stuck`, and no read waits for it again. A
+//    read leaves it out at once, and starts a `retry` in the background.
+// 3. A retry that succeeds takes the file out of `stuck`, and adds one to `recoveries`. The shelf
+//    watches that count, and reads again, so the leaf is back without another press.
+//
+// The shelf's refresh calls `note_stuck_files` before `alone`, so that the one wait for a slow file
+// doesn't hold up the other tabs.
+
+const read_limit = 2s
+const last_chance = 200ms
+
+pub var has_left_out = false
+var stuck = Set<Text>()
+pub var recoveries = 0
+
+// It's none if the browser refuses.
 pub fn read_all() -> List<Entry>? {
   files = try await read_files()
   var entries = List<Entry>()
@@ -39,8 +56,7 @@ pub fn read_all() -> List<Entry>? {
   entries
 }
 
-// Called before `alone`, this spares the other tabs the wait for a file that's stuck.
-pub fn find_stuck() { _ = await read_files() }
+pub fn note_stuck_files() { _ = await read_files() }
 
 fn read_files() -> List<(Text, Text?)>? {
   files = try await Storage.files(prefix)
@@ -74,11 +90,3 @@ fn read_in_time(key: Str, file: File) -> Text? {
     },
   )
 }
-
-// These two return whether it was done.
-pub fn write(entry: Entry) -> Bool {
-  file = Files.from_bytes("leaf.json", "application/json", json.encode(entry))
-  await Storage.set_file(prefix + entry.id, file)
-}
-
-pub fn erase(id: Str) -> Bool { await Storage.set_file(prefix + id, none) }
