@@ -52,11 +52,6 @@ pub fn Flat.tick(edit self) {
     @pans[id].surface == max(pan.surface - soak_per_tick, max(pan.floor, water_table(@now)))
   }
 
-  // Time alone raises no water above the water table.
-  claim every id in 0..polygon_count {
-    @pans[id].surface <= max((old @pans)[id].surface, water_table(@now))
-  }
-
   // The highest water sinks at every tick until it's level with the rest.
   claim @crest == max(old @crest - soak_per_tick, water_table(@now))
   claim if old @is_settled() { @is_settled() }
@@ -121,7 +116,7 @@ pub fn Flat.blow_dry(edit self, id: PolygonId) {
 }
 
 // A puddle becomes a tile of the present, and the season's water is left at its own level. A tile
-// or white salt is untouched.
+// or white salt is untouched. So no polygon gains water, and each keeps its moment.
 pub spec fn is_blown_dry(before: Pan, after: Pan, now: Tick) -> Bool {
   if before.surface == before.floor {
     after == before

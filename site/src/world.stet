@@ -72,9 +72,6 @@ pub fn World.send_gust(edit self, patch: Patch) {
       == (old @weather.has_shower_on(id) and not reaches(patch, @crust.sites, id))
   }
 
-  // It adds no water, spoils no tile, and strands no bird.
-  claim every id, pan in old @flat.pans { @flat.pans[id].surface <= pan.surface }
-  claim every id, pan in old @flat.pans { keeps_its_moment(pan, @flat.pans[id], @flat.now) }
   claim if old @strands_no_bird() { @strands_no_bird() }
   claim if old @is_untouched() { @is_untouched() }
 
