@@ -1,7 +1,7 @@
 #!/usr/bin/env python3
 """A leaf whose file is empty on disk is left out, and is back once the file is."""
 import tempfile
-from support.chromium import Browser, Tab, expect_within, serve, stored_files
+from support.chromium import Browser, Tab, expect_within, serve, stored_files, wait_for_turn
 
 # A freeze in the middle of the wait for the file counts toward its limit.
 FREEZE_DURING_READS = """{
@@ -16,6 +16,7 @@ FREEZE_DURING_READS = """{
   }
 }"""
 
+wait_for_turn()
 address = serve()
 with tempfile.TemporaryDirectory(ignore_cleanup_errors=True) as profile:
     with Browser(profile) as browser:

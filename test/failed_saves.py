@@ -1,7 +1,7 @@
 #!/usr/bin/env python3
 """Wherever a save is cut short, each click gets the whole picture or is told that it didn't."""
-import tempfile
-from support.chromium import Browser, Tab, expect_within, serve
+from support.chromium import expect_within, wait_for_turn
+from support.saving import SAVE, open_leaf
 
 # `spoil` loses the GPU at the next call of one of the browser's methods, or else makes that fail.
 FAULTS = """{
@@ -24,22 +24,17 @@ FAULTS = """{
   }
 }"""
 
-with tempfile.TemporaryDirectory(ignore_cleanup_errors=True) as folder, Browser(folder) as browser:
-    pictures = browser.download_to(f"{folder}/downloads")
-    tab = Tab(browser, serve(), FAULTS)
-    tab.run_until("08:11")
-    tab.press("k")
-    tab.press("a")
-    answers = lambda: len(pictures()) + tab.messages().count("The picture couldn't be saved.")
 
-    def save(clicks):
-        expect_within(30, tab.can_save, True)
-        wanted = answers() + clicks
-        button = """document.querySelector("[aria-label='Save picture']")"""
-        tab.run(f"for (let k = 0; k < {clicks}; k++) {button}.click()")
-        expect_within(30, answers, wanted)
+def save(tab, clicks):
+    expect_within(30, tab.can_save, True)
+    wanted = tab.answers() + clicks
+    tab.run(f"for (let k = 0; k < {clicks}; k++) document.querySelector({SAVE!r}).click()")
+    expect_within(30, tab.answers, wanted)
 
-    save(1)
+
+wait_for_turn()
+with open_leaf(FAULTS) as tab:
+    save(tab, 1)
     for clicks in [1, 3]:
         for fault in [
             "HTMLElement, 'click', 'lost'",
@@ -49,14 +44,14 @@ with tempfile.TemporaryDirectory(ignore_cleanup_errors=True) as folder, Browser(
         ]:
             print(clicks, fault, flush=True)
             tab.run(f"spoil({fault})")
-            save(clicks)
+            save(tab, clicks)
             assert tab.run("isSpoiled")
             if "lost" in fault:
                 expect_within(30, tab.can_save, False)
 
-            count = len(pictures())
-            save(1)
-            assert len(pictures()) == count + 1
+            count = len(tab.pictures())
+            save(tab, 1)
+            assert len(tab.pictures()) == count + 1
 
-    assert len(set(pictures())) == 1
+    assert len(set(tab.pictures())) == 1
     assert tab.texts("[role=alert]:not(:empty)") == []

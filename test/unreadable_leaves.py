@@ -1,7 +1,7 @@
 #!/usr/bin/env python3
 """Whichever leaves can't be read, and however, the rest of the album answers in five seconds."""
 import json, random, tempfile
-from support.chromium import Browser, Tab, expect_within, serve, stored_files
+from support.chromium import Browser, Tab, expect_within, serve, stored_files, wait_for_turn
 
 ON_DISK = {
     "emptied": lambda file: file.write_bytes(b""),
@@ -29,48 +29,8 @@ FAULTY_READS = """{
 }"""
 
 
-def visit_with(fates):
-    print(fates, flush=True)
-    for file, fate in zip(wholes, fates):
-        if fate in ON_DISK:
-            ON_DISK[fate](file)
-
-    by_size = json.dumps({len(whole): fate for whole, fate in zip(wholes.values(), fates)})
-    with Browser(profile) as browser:
-        # Neither other tabs nor other presses may add to the wait.
-        tabs = [Tab(browser, address, f"window.fates = {by_size};" + FAULTY_READS) for _ in range(4)]
-        tab = tabs[-1]
-        for key in "kkkka":
-            tab.press(key)
-
-        count = sum(fate in READABLE for fate in fates) + 1
-        wanted = (["Kept."] + ["Already in the album."] * 3, f"{count} of {count}")
-        expect_within(5, lambda: (tab.messages(), tab.place()), wanted)
-
-        # None was erased, and they're back without a reload.
-        for file, whole in wholes.items():
-            file.write_bytes(whole)
-        tab.run("window.fates = {}")
-        for key in "aa":
-            tab.press(key)
-        expect_within(5, lambda: tab.place().split()[-1], "24")
-
-        # The newest is removed for good, even if nothing can be read just then.
-        for _ in fates:
-            tab.press("]")
-        tab.click("[aria-label=Remove]")
-        tab.run("""
-            window.fates = new Proxy({}, { get: () => "refused" })
-            document.querySelector("dialog button:last-of-type").click()
-        """)
-        expect_within(5, tab.place, "Year 1 · 08:00")
-        tab.run("window.fates = {}")
-        tab.press("a")
-        expect_within(5, tab.place, "23 of 23")
-
-
-address = serve()
-with tempfile.TemporaryDirectory(ignore_cleanup_errors=True) as profile:
+def store_leaves(profile, address):
+    """Keeps 23 leaves, no two of the same size, and returns each one's file with its contents."""
     with Browser(profile) as browser:
         tab = Tab(browser, address)
         tab.run_until("08:11")
@@ -82,6 +42,68 @@ with tempfile.TemporaryDirectory(ignore_cleanup_errors=True) as profile:
 
     wholes = {file: file.read_bytes() for file in stored_files(profile)}
     assert len({len(whole) for whole in wholes.values()}) == 23
-    dice = random.Random(1)
-    for fates in [dice.choices(FATES, k=23), dice.choices(FATES, k=23), ["silent"] * 23]:
-        visit_with(fates)
+    return wholes
+
+
+def spoil(wholes, fates):
+    """Damages the files on disk, and returns the script that gives a tab's reads the other fates."""
+    for file, fate in zip(wholes, fates):
+        if fate in ON_DISK:
+            ON_DISK[fate](file)
+
+    by_size = json.dumps({len(whole): fate for whole, fate in zip(wholes.values(), fates)})
+    return f"window.fates = {by_size};" + FAULTY_READS
+
+
+def expect_answers_in_time(tab, fates):
+    """Keep and Album answer with the readable leaves, and more presses don't add to the wait."""
+    for key in "kkkka":
+        tab.press(key)
+
+    count = sum(fate in READABLE for fate in fates) + 1
+    wanted = (["Kept."] + ["Already in the album."] * 3, f"{count} of {count}")
+    expect_within(5, lambda: (tab.messages(), tab.place()), wanted)
+
+
+def expect_mended_leaves_back(tab, wholes):
+    """None was erased, and they're back without a reload."""
+    for file, whole in wholes.items():
+        file.write_bytes(whole)
+    tab.run("window.fates = {}")
+    for key in "aa":
+        tab.press(key)
+    expect_within(5, lambda: tab.place().split()[-1], "24")
+
+
+def expect_removal_while_unreadable(tab):
+    """The newest is removed for good, even if nothing can be read just then."""
+    for _ in range(23):
+        tab.press("]")
+    tab.click("[aria-label=Remove]")
+    tab.run("""
+        window.fates = new Proxy({}, { get: () => "refused" })
+        document.querySelector("dialog button:last-of-type").click()
+    """)
+    expect_within(5, tab.place, "Year 1 · 08:00")
+    tab.run("window.fates = {}")
+    tab.press("a")
+    expect_within(5, tab.place, "23 of 23")
+
+
+def main():
+    wait_for_turn()
+    address, dice = serve(), random.Random(1)
+    with tempfile.TemporaryDirectory(ignore_cleanup_errors=True) as profile:
+        wholes = store_leaves(profile, address)
+        for fates in [dice.choices(FATES, k=23), dice.choices(FATES, k=23), ["silent"] * 23]:
+            print(fates, flush=True)
+            faults = spoil(wholes, fates)
+            with Browser(profile) as browser:
+                # The three other tabs mustn't add to the wait.
+                *_, tab = [Tab(browser, address, faults) for _ in range(4)]
+                expect_answers_in_time(tab, fates)
+                expect_mended_leaves_back(tab, wholes)
+                expect_removal_while_unreadable(tab)
+
+
+main()

@@ -31,10 +31,16 @@ HOOKS = """{
 }"""
 
 
+def wait_for_turn():
+    """Waits until no other script is running, and keeps the others waiting until this one ends.
+
+    Every script begins with this, since they count real seconds and a software GPU takes every core.
+    """
+    fcntl.flock(os.open(__file__, os.O_RDONLY), fcntl.LOCK_EX)
+
+
 def serve():
     """Serves the site until the script ends, and returns its address."""
-    # The scripts count real seconds, and a software GPU takes every core, so they take turns.
-    fcntl.flock(os.open(__file__, os.O_RDONLY), fcntl.LOCK_EX)
 
     class Quiet(http.server.SimpleHTTPRequestHandler):
         def log_message(self, *_):
@@ -161,9 +167,6 @@ class Tab:
 
     def click(self, selector):
         self.run(f"document.querySelector({selector!r}).click()")
-
-    def can_save(self):
-        return len(self.texts("[aria-label='Save picture']:enabled")) == 1
 
     def run_until(self, clock):
         """Steps the frames until the bar reads this time."""
