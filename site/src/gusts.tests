@@ -112,9 +112,7 @@ test "G blows at the mouse just while that's over the picture, however it came o
   match mouse {
     :on_the_bar => tab.hover("Keep")
     :dragged_out => {
-      tab.key_down("shift")
-      tab.pointer_down()
-      tab.key_up("shift")
+      visit.grab_view()
 
       // A test's pointer can't leave the window, so the window leaves it.
       tab.resize(150, 90)

@@ -20,9 +20,8 @@ fn hold(visit: Visit, grip: Grip, at: Vec2 = the_middle) {
     :finger => visit.finger_down(at)
     :key => visit.tab.key_down("r")
     :shift_drag => {
-      visit.tab.key_down("shift")
-      hold(visit, :mouse, at: at)
-      visit.tab.key_up("shift")
+      visit.point_at(at)
+      visit.grab_view()
     }
   }
 }

@@ -141,6 +141,13 @@ pub fn Visit.tap(edit self, at: Vec2) {
   @twin.call_shower(@patch_at(at))
 }
 
+// Presses the mouse's button with Shift, so that it drags the view and calls no rain.
+pub fn Visit.grab_view(self) {
+  @tab.key_down("shift")
+  @tab.pointer_down()
+  @tab.key_up("shift")
+}
+
 // Drags the mouse in one move. The twin gets none of the rain that this may call.
 pub fn Visit.drag(self, from: Vec2, to: Vec2) {
   @point_at(from)
