@@ -120,7 +120,7 @@ The proofs have three gaps in common:
 
 ## What is only tested
 
-`stet test --scripts` tests the rest. It needs Python and Chromium, and takes over half an hour.
+`stet test --scripts` tests the rest. It needs Python and Chromium, and takes about half an hour.
 
 - **The one sky.** Tests work out the sky on the CPU, and compare samples of pools and tiles with it, to within 2 in 255 and a hundredth of a polygon. They share the sky's formulas, and leave out pixels near a ridge, a bird, a ripple or a falling drop.
 - **The picture.** Tests find the salt, the flood, the weather, the stars and the flamingos in its pixels. A tile's middle is the same at noon and at midnight, though ridges and shadows belong to the present. A leaf has its mosaic's very pixels, and its PNG is within 1 in 255 of them.
